@@ -1,0 +1,165 @@
+// Reads a frequency sweep, and decides which of its lines can be used.
+import csv
+import ./complex { Complex }
+
+// Instruments write numbers such as 9.9e37 for an overload, and no real reading is near these
+// limits. Within them, products and ratios of readings can't overflow.
+pub type Magnitude = F64 where 1e-30 <= it <= 1e30
+
+// Lines are numbered from 1, as in an editor.
+pub data Point { line: Int, hz: Magnitude, ohms: Complex }
+pub data LeftOut { line: Int, hz: F64?, reason: Reason }
+
+pub table Reason | message: Str {
+  skipped        | "named by --skip-line"
+  bad_cells      | "its cells don't match the header's"
+  not_a_number   | "a value is missing or isn't a number"
+  bad_frequency  | "the frequency is zero, negative or out of range"
+  bad_impedance  | "the impedance is zero or out of range"
+  below_window   | "below --min-hz"
+  above_window   | "above --max-hz"
+  inductive      | "inductive, which no resistive or capacitive element is"
+  negative_real  | "a negative real part, which no passive cell has"
+}
+
+// Says which readings are wanted.
+pub data Filter {
+  min_hz: F64? = none,
+  max_hz: F64? = none,
+  skipped_lines: List<Int> = [],
+  // How far noise may push a reading beyond what a model can produce, as a fraction of its |Z|.
+  slack: F64 = 0,
+}
+
+pub data Sweep { header_line: Int, used: List<Point>, left_out: List<LeftOut> }
+
+pub table HeaderError | message: LogLine {
+  no_header           | "the sweep is empty"
+  unreadable          | "the header isn't valid CSV"
+  frequency           | "the header needs one column named frequency_hz"
+  real                | "the header needs one column named real_ohm"
+  imaginary           | "the header needs one column named either imag_ohm or minus_imag_ohm"
+}
+
+// Where each value is in a line, as the header says.
+type Layout {
+  separator: csv.Separator,
+  width: Size,
+  frequency: Size,
+  real: Size,
+  imaginary: Size,
+  imaginary_sign: F64,
+}
+
+// Each line is parsed alone, so that a stray quote can't swallow the lines after it.
+fn cells_of(line: Str, separator: csv.Separator) -> List<Text>? {
+  rows = csv.rows(line, separator) catch _ { return none }
+  [cells] = rows else return none
+  cells
+}
+
+fn only_column(names: [Text], wanted: [Str]) -> Size? {
+  if names.count(name => wanted.has(name)) != 1 { return none }
+  names.find_where(name => wanted.has(name))
+}
+
+fn Layout.of_header(header: Str) -> Layout {
+  separator: csv.Separator = if header.has('\t') { '\t' } else { ',' }
+  cells = cells_of(header, separator) else fail HeaderError.unreadable
+  names = cells.map(cell => cell.trim().lower_ascii())
+  frequency = only_column(names, ["frequency_hz"]) else fail HeaderError.frequency
+  real = only_column(names, ["real_ohm"]) else fail HeaderError.real
+  imaginary = only_column(names, ["imag_ohm", "minus_imag_ohm"]) else fail HeaderError.imaginary
+  imaginary_sign = if names[imaginary] == "imag_ohm" { 1.0 } else { -1.0 }
+  Layout { separator, width: names.size, frequency, real, imaginary, imaginary_sign }
+}
+
+// What could be read from one line.
+type Reading = complete(F64, Complex) | damaged(F64?, Reason)
+
+fn Layout.read(self, line: Str) -> Reading {
+  cells = cells_of(line, @separator) else return :damaged(none, :bad_cells)
+  if cells.size != @width { return :damaged(none, :bad_cells) }
+
+  hz = cells[@frequency].trim().to_float() else return :damaged(none, :not_a_number)
+  re = cells[@real].trim().to_float() else return :damaged(hz, :not_a_number)
+  im = cells[@imaginary].trim().to_float() else return :damaged(hz, :not_a_number)
+  :complete(hz, Complex { re, im: im * @imaginary_sign })
+}
+
+fn Filter.objection(self, hz: F64, ohms: Complex) -> Reason? {
+  claim if result is none { Magnitude.of(hz) is not none }
+
+  if Magnitude.of(hz) is none { return :bad_frequency }
+  if @min_hz is some(lowest) and hz < lowest { return :below_window }
+  if @max_hz is some(highest) and hz > highest { return :above_window }
+  size = Magnitude.of(ohms.abs()) else return :bad_impedance
+  if ohms.im > @slack * size { return :inductive }
+  if -ohms.re > @slack * size { return :negative_real }
+  none
+}
+
+type Use = used(Point) | left_out(LeftOut)
+
+fn Filter.judge(self, line: Int, reading: Reading) -> Use {
+  claim match result {
+    :used(point) => point.line == line
+    :left_out(entry) => entry.line == line
+  }
+
+  is_skipped = @skipped_lines.has(line)
+  match reading {
+    :damaged(hz, reason) => :left_out(LeftOut { line, hz, reason })
+    :complete(hz, _) if is_skipped => :left_out(LeftOut { line, hz, reason: :skipped })
+    :complete(hz, ohms) => match @objection(hz, ohms) {
+      some(reason) => :left_out(LeftOut { line, hz, reason })
+      none => :used(Point { line, hz, ohms })
+    }
+  }
+}
+
+spec fn times_listed(used: [Point], left_out: [LeftOut], line: Int) -> Int {
+  used.count(point => point.line == line) + left_out.count(entry => entry.line == line)
+}
+
+// The used points are returned from the highest frequency to the lowest.
+pub fn read(lines: [Str], filter: Filter) -> Sweep {
+  // Only blank lines and comments come before the header.
+  claim if succeeds {
+    1 <= result.header_line <= lines.size
+      and lines[..result.header_line - 1].all(line => line.is_blank() or line.starts_with("#"))
+  }
+
+  // After it, each line that isn't blank is either used or left out, exactly once.
+  claim if succeeds {
+    every line: Int {
+      times_listed(result.used, result.left_out, line)
+        == if result.header_line < line <= lines.size and not lines[line - 1].is_blank() {
+          1
+        } else {
+          0
+        }
+    }
+  }
+
+  header = lines.find_where(line => not line.is_blank() and not line.starts_with("#"))
+    else fail HeaderError.no_header
+  layout = Layout.of_header(lines[header])
+
+  var used = List<Point>(), left_out = List<LeftOut>()
+  for index in header + 1..lines.size {
+    invariant every line: Int {
+      times_listed(used, left_out, line)
+        == if header + 1 < line <= index and not lines[line - 1].is_blank() { 1 } else { 0 }
+    }
+
+    if lines[index].is_blank() { continue }
+    match filter.judge(index + 1, layout.read(lines[index])) {
+      :used(point) => used.push(point)
+      :left_out(entry) => left_out.push(entry)
+    }
+  }
+
+  used.sort_by(point => -point.hz)
+  Sweep { header_line: header + 1, used, left_out }
+}
