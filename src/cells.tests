@@ -1,0 +1,41 @@
+// Simulated test cells. Their impedances come from textbook formulas, and not from the models'
+// code.
+import math { pi, tau }
+import random
+import ./complex { Complex }
+import ./sweep { Point }
+
+pub fn resistor(ohms: F64) -> Complex { Complex { re: ohms, im: 0 } }
+
+pub fn cpe(q: F64, n: F64, w: F64) -> Complex {
+  Complex { re: (n * pi / 2).cos(), im: -(n * pi / 2).sin() } / (q * w.pow(n))
+}
+
+pub fn capacitor(farads: F64, w: F64) -> Complex { Complex { re: 0, im: -1 / (w * farads) } }
+
+pub fn parallel(a: Complex, b: Complex) -> Complex { a * b * (a + b).reciprocal() }
+
+// 50 ohms of liquid between electrodes that pass no direct current.
+pub fn blocking(w: F64) -> Complex { resistor(50) + cpe(2e-5, 0.88, w) }
+
+// 20 ohms of liquid, a reaction of 150 ohms and diffusion.
+pub fn randles(w: F64) -> Complex {
+  diffusion = Complex { re: 1, im: -1 } * 40 / w.sqrt()
+  resistor(20) + parallel(resistor(150) + diffusion, cpe(1e-5, 0.9, w))
+}
+
+// Noise is the standard deviation of each part, as a fraction of |Z|.
+pub data Scan { top_hz: F64 = 1e5, decades: Size = 5, noise: F64 = 0, seed: u64 = 7 }
+
+// Measures ten points in each decade, from the top down.
+pub fn Scan.measure(self, impedance: fn(F64) -> Complex) -> List<Point> {
+  var rng = random.new(@seed), points = List<Point>()
+  for i in 0..=10 * @decades {
+    hz = @top_hz * F64(10).pow(-F64(i) / 10)
+    exact = impedance(tau * hz)
+    noise = Complex { re: rng.normal(), im: rng.normal() } * (@noise * exact.abs())
+    points.push(Point { line: i + 2, hz, ohms: exact + noise })
+  }
+
+  points
+}

@@ -1,0 +1,66 @@
+import ./cells { Scan }
+import ./sweep { Point }
+
+fn fitted(model: Str, points: [Point]) -> Fit { Fit.of(Model.parse(model), Target.new(points)) }
+
+fn Fit.has_values(self, expected: [F64], tolerance: F64) -> Bool {
+  @values.size == expected.size
+    and every i, value in @values { (value.amount / expected[i]).is_near(1, tolerance) }
+}
+
+test "an exact sweep gives back the cell's values" {
+  expect fitted("Rb-CPE", Scan {}.measure(w => cells.blocking(w)))
+    .has_values([50, 2e-5, 0.88], 1e-7)
+
+  fit = fitted("Rb-p(R1-W,CPE)", Scan { decades: 7 }.measure(w => cells.randles(w)))
+  expect fit.has_values([20, 150, 40, 1e-5, 0.9], 1e-7) and fit.misfit < 1e-8
+}
+
+test "the size of the cell doesn't matter" {
+  scale = each(1e-20, 1e-3, 1e9, 1e20)
+  fit = fitted("Rb-CPE", Scan {}.measure(w => cells.blocking(w) * scale))
+  expect fit.has_values([50 * scale, 2e-5 / scale, 0.88], 1e-7)
+}
+
+test "the misfit of the right model is the noise" {
+  fit = fitted("Rb-CPE", Scan { noise: 0.005 }.measure(w => cells.blocking(w)))
+  expect fit.bulk_ohms.is_near(50, 0.2)
+  expect fit.misfit.is_near(0.005 * F64(2).sqrt(), 0.001)
+}
+
+test "leftovers are what was measured less what the model gives" {
+  points = [
+    Point { line: 2, hz: 10, ohms: Complex { re: 3, im: -4 } },
+    Point { line: 3, hz: 1, ohms: Complex { re: 4, im: -3 } },
+  ]
+
+  fit = fitted("Rb", points)
+  expect (fit.leftovers[0] - Complex { re: -0.1, im: -0.8 }).abs() < 1e-6
+  expect fit.misfit.is_near(F64(0.51).sqrt(), 1e-6)
+}
+
+test "a sweep that a negative resistance would fit best gets one near zero" {
+  points = Scan { top_hz: 1e3 }.measure(w => cells.resistor(-5) + cells.cpe(2e-5, 0.88, w))
+  expect 0 <= fitted("Rb-CPE", points).bulk_ohms < 1e-3
+}
+
+table Reading | ohms: Complex {
+  tiny        | Complex { re: 1e-30, im: 0 }
+  ordinary    | Complex { re: 3, im: -4 }
+  backward    | Complex { re: -3, im: 4 }
+  huge        | Complex { re: 0, im: -1e30 }
+}
+
+table Frequency | hz: F64 {
+  lowest        | 1e-30
+  ordinary      | 50
+  highest       | 1e30
+}
+
+type Readings = List<(Frequency, Reading)> where 1 <= it.size <= 5
+
+test "no readings make a value negative or the misfit undefined" (readings: Readings) {
+  points = readings.map(((at, reading)) => Point { line: 2, hz: at.hz, ohms: reading.ohms })
+  fit = fitted(each("p(Rb,C)-CPE", "Rb-p(Ws,Wo,W)"), points)
+  expect fit.misfit.is_finite() and fit.values.all(value => value.amount >= 0)
+}

@@ -1,0 +1,111 @@
+// The used points of a sweep, in the form that the fit works with.
+import math { tau }
+import random
+import ./complex { Complex }
+import ./least_squares { Bounds, Residuals, Solution }
+import ./model { Model }
+import ./sweep { Point }
+
+pub type Target {
+  pub readonly points: List<Point>,
+  pub readonly w0: F64,  // The angular frequency at the middle of the sweep, on a log scale.
+  ratios: List<F64>,     // Each point's w/w0.
+  weights: List<F64>,    // Each point's 1/|Z|, so that large impedances don't drown out the rest.
+  levels: Bounds,
+  times: Bounds,
+}
+
+// How far the search may go beyond the sweep's own impedances and times, as a natural log. That's a
+// factor of about a million, where an element acts as a short or an open circuit.
+const reach = 14.0
+
+pub fn Target.new(points: [Point]) -> Target {
+  require not points.is_empty()
+
+  frequencies = extent(points.map(point => point.hz.ln()))
+  sizes = extent(points.map(point => point.ohms.abs().ln()))
+  middle_hz = ((frequencies.low + frequencies.high) / 2).exp()
+  margin = (frequencies.high - frequencies.low) / 2 + reach
+  Target {
+    points,
+    w0: tau * middle_hz,
+    ratios: points.map(point => point.hz / middle_hz),
+    weights: points.map(point => 1 / point.ohms.abs()),
+    levels: Bounds { low: sizes.low - margin, high: sizes.high + margin },
+    times: Bounds { low: -margin, high: margin },
+  }
+}
+
+fn extent(numbers: [F64]) -> Bounds {
+  var bounds = Bounds { low: F64.infinity(), high: -F64.infinity() }
+  for x in numbers {
+    bounds = Bounds { low: min(bounds.low, x), high: max(bounds.high, x) }
+  }
+
+  bounds
+}
+
+pub fn Target.bounds(self, model: Model) -> List<Bounds> {
+  var bounds = List<Bounds>()
+  for element in model.elements {
+    bounds.push(@levels)
+    match element.kind {
+      :resistor | :capacitor | :warburg => {}
+      :constant_phase => bounds.push(Bounds { low: 0, high: 1 })
+      :short_warburg | :open_warburg => bounds.push(@times)
+    }
+  }
+
+  bounds
+}
+
+// Gives each element about the impedance that was measured at a frequency chosen at random, so
+// that it starts out with some effect on the sweep.
+pub fn Target.random_start(self, model: Model, edit rng: random.Rng) -> List<F64> {
+  var start = List<F64>()
+  for element in model.elements {
+    at = rng.below(@points.size)
+    level = @points[at].ohms.abs().ln() + rng.normal() - 0.5
+    log_ratio = @ratios[at].ln()
+    match element.kind {
+      :resistor => start.push(level)
+      :capacitor => start.push(level + log_ratio)
+      :warburg => start.push(level + log_ratio / 2)
+      :constant_phase => {
+        exponent = 0.5 + rng.float() / 2
+        start.extend([level + log_ratio * exponent, exponent])
+      }
+      :short_warburg | :open_warburg => start.extend([level, -log_ratio])
+    }
+  }
+
+  start
+}
+
+// Returns each point's measured impedance less the model's, as a fraction of the measured |Z|.
+pub fn Target.leftovers(self, model: Model, parameters: [F64]) -> List<Complex> {
+  ohms = model.response(parameters, @ratios).ohms
+  List.filled_by(ohms.size, i => (@points[i].ohms - ohms[i]) * @weights[i])
+}
+
+fn Target.weighted_parts(self, ohms: [Complex]) -> List<F64> {
+  var parts = List.filled(2 * ohms.size, 0.0)
+  for i, z in ohms {
+    parts[2 * i] = z.re * @weights[i]
+    parts[2 * i + 1] = z.im * @weights[i]
+  }
+
+  parts
+}
+
+// Goes downhill from one starting point.
+pub fn Target.descend(self, model: Model, start: [F64], bounds: [Bounds]) -> Solution {
+  least_squares.minimize(start, bounds, parameters => {
+    response = model.response(parameters, @ratios)
+    errors = List.filled_by(@points.size, i => response.ohms[i] - @points[i].ohms)
+    Residuals {
+      values: @weighted_parts(errors),
+      slopes: response.slopes.map(slopes => @weighted_parts(slopes)),
+    }
+  })
+}
