@@ -1,0 +1,32 @@
+const cell = Cell { gap_cm: 0.5, area_cm2: 2 }
+const limits = Limits { max_misfit: 0.02, tolerance: 0.25 }
+
+fn fit_with(parameter_count: Size, misfit: Amount, bulk_ohms: Amount) -> Fit {
+  Fit { name: "", parameter_count, values: [], bulk_ohms, leftovers: [], misfit }
+}
+
+test "the simplest adequate model gives the conductivity" {
+  fits = [fit_with(5, 0.001, 51), fit_with(2, 0.021, 500), fit_with(3, 0.02, 50)]
+  expect decide(fits, cell, limits) == :determined(2, 0.005)
+}
+
+test "of two that are as simple, the closer wins, and then the earlier" {
+  fits = [fit_with(3, 0.015, 51), fit_with(3, 0.01, 50), fit_with(3, 0.01, 52)]
+  expect decide(fits, cell, limits) == :determined(1, 0.005)
+}
+
+test "with no adequate model, the closest is named" {
+  expect decide([fit_with(2, 0.5, 50), fit_with(3, 0.03, 50)], cell, limits) == :none_adequate(1)
+}
+
+test "models may differ by the tolerance, and no more" {
+  expect decide([fit_with(2, 0.01, 1), fit_with(3, 0.01, 1.25)], cell, limits)
+    == :determined(0, 0.25)
+  expect decide([fit_with(2, 0.01, 1), fit_with(3, 0.01, 1.2501)], cell, limits)
+    == :disputed(0, 0, 1)
+}
+
+test "two models on either side of the chosen one can disagree" {
+  fits = [fit_with(2, 0.01, 50), fit_with(3, 0.01, 60), fit_with(4, 0.01, 42)]
+  expect decide(fits, cell, limits) == :disputed(0, 2, 1)
+}
