@@ -39,3 +39,9 @@ pub fn Scan.measure(self, impedance: fn(F64) -> Complex) -> List<Point> {
 
   points
 }
+
+pub fn as_csv(points: [Point]) -> Text {
+  var text = "frequency_hz,real_ohm,imag_ohm\n"
+  for point in points { text.add("{point.hz},{point.ohms.re},{point.ohms.im}\n") }
+  text
+}

@@ -1,22 +1,35 @@
 // The command: reads the options and the sweep, and prints the report.
 import cli
 import io
+import system
+import ./analysis
+import ./model { Model }
 import ./report
 import ./sweep { Filter, Magnitude }
+import ./verdict { Cell, Limits }
 
 type Percent = F64 where 0 < it <= 100, "must be above 0 and at most 100"
+type Circuits = List<Text> where it.size > 0, "is needed at least once"
 
 // Fits circuit models to an impedance sweep, and reports the electrolyte's conductivity.
 data Options {
-  sweep: cli.FileOrDash,    // a CSV file with frequency_hz, real_ohm and imag_ohm, or -
+  sweep: cli.FileOrDash,  // a CSV file with frequency_hz, real_ohm and imag_ohm, or -
+  gap_cm: Magnitude,  // the distance between the electrodes
+  area_cm2: Magnitude,  // the area of one electrode
+  models: Circuits,  // a candidate, such as Rb-CPE or Rb-p(R1-W,C1), where Rb is the electrolyte
+  tolerance: Percent = 5,  // how far adequate fits may disagree about the conductivity
   max_misfit: Percent = 2,  // the largest RMS error that an adequate model may have
-  min_hz: Magnitude?,       // leave out lower frequencies
-  max_hz: Magnitude?,       // leave out higher frequencies
-  skip_lines: List<Int>,    // leave out this line of the sweep
+  min_hz: Magnitude?,  // leave out lower frequencies
+  max_hz: Magnitude?,  // leave out higher frequencies
+  skip_lines: List<Int>,  // leave out this line of the sweep
 } where is_ordered(min_hz, max_hz), "--min-hz is above --max-hz"
 
 Options is cli.Cli {
   sweep as "SWEEP",
+  gap_cm as "--gap-cm CM",
+  area_cm2 as "--area-cm2 CM2",
+  models as "-m --model CIRCUIT",
+  tolerance as "--tolerance PERCENT",
   max_misfit as "--max-misfit PERCENT",
   min_hz as "--min-hz HZ",
   max_hz as "--max-hz HZ",
@@ -27,12 +40,20 @@ fn is_ordered(min_hz: Magnitude?, max_hz: Magnitude?) -> Bool {
   not (min_hz is some(lowest) and max_hz is some(highest) and lowest > highest)
 }
 
+const reported: u8 = 0
+const withheld: u8 = 1
 const bad_input: u8 = 2
 const output_lost: u8 = 3
 
 type BadInput { message: LogLine }
 
-fn read_sweep(options: Options) -> sweep.Sweep {
+fn parse_model(text: Str) -> Model {
+  Model.parse(text) catch e {
+    fail BadInput { message: "model {text}, column {e.column}: {system.unquoted_line(e.message)}" }
+  }
+}
+
+fn read_sweep(options: Options, limits: Limits) -> sweep.Sweep {
   bytes = io.reader_or_stdin(options.sweep.path()).read_all() catch e {
     fail BadInput { message: "{e}" }
   }
@@ -41,7 +62,7 @@ fn read_sweep(options: Options) -> sweep.Sweep {
     min_hz: options.min_hz,
     max_hz: options.max_hz,
     skipped_lines: options.skip_lines,
-    slack: options.max_misfit / 100,
+    slack: limits.max_misfit,
   }
 
   // Instruments often write units in Latin-1, in comments and columns that aren't needed.
@@ -56,13 +77,23 @@ fn read_sweep(options: Options) -> sweep.Sweep {
   measured
 }
 
+// Returns the report and the exit code.
+fn run(options: Options) -> (Text, u8) {
+  cell = Cell { gap_cm: options.gap_cm, area_cm2: options.area_cm2 }
+  limits = Limits { max_misfit: options.max_misfit / 100, tolerance: options.tolerance / 100 }
+  models = options.models.map(text => parse_model(text))
+  measured = read_sweep(options, limits)
+  outcome = analysis.analyze(measured, models, cell, limits)
+  code = if outcome.has_conductivity() { reported } else { withheld }
+  (report.text(measured, outcome, limits), code)
+}
+
 fn main() -> u8 {
   options = cli.read<Options>("eisfit") catch e { return cli.report(e) }
-  measured = read_sweep(options) catch e { return io.report(bad_input, "eisfit: {e.message}") }
-
-  io.with_stdout(add => add(report.sweep_section(measured))) catch e {
+  (text, code) = run(options) catch e { return io.report(bad_input, "eisfit: {e.message}") }
+  io.with_stdout(add => add(text)) catch e {
     return io.report(output_lost, "eisfit: the report is incomplete: {e}")
   }
 
-  0
+  code
 }

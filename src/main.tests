@@ -1,49 +1,148 @@
-// These tests run the real main on a simulated machine.
+// These tests run the real main on a simulated machine, with the real C library.
 import server/scenarios { CommandResult, run_command }
+import ./cells { Scan, capacitor, parallel, resistor }
+import ./sweep { Point }
 
+// 50 ohms in series with 10 microfarads, rounded, and with a few bad lines.
 const rough = """
   frequency_hz,real_ohm,imag_ohm
   1e6,50,20
-  1000,50,-16
+  1e4,50.2,-1.6
+  1000,49.8,-16
   100,50,overload
+  30,50,-530
   10,50,-1592
   1,50,-15915
   """
 
+const cell = "--gap-cm 0.5 --area-cm2 2"
+
 fn with_tool(scene: fn()) {
   scenarios.run(main, autostart: false, files: [("rough.csv", rough)], scene)
+}
+
+// Returns the exit code and the first line of the report.
+fn headline(points: [Point], options: Str) -> (Int, Text) {
+  outcome = run_command("- {cell} {options}", input: cells.as_csv(points))
+  (outcome.exit_code, outcome.stdout.cut('\n').0)
 }
 
 fn refusal(message: Str) -> CommandResult {
   CommandResult { exit_code: 2, stderr: "eisfit: {message}\n" }
 }
 
-test "every line that's left out is listed with its reason" with scenarios {
+test "a whole report" with scenarios {
   with_tool(() => {
-    expect run_command("rough.csv --min-hz 5 --skip-line 3").stdout == """
-      Frequencies: 1 used, 4 left out
+    expect run_command("rough.csv {cell} -m Rb -m Rb-CPE -m Rb-C --min-hz 5").stdout == """
+      Conductivity: 4.999 mS/cm
+
+      Models, which are adequate up to a misfit of 2.00%:
+        model   parameters  misfit  adequate  Rb (ohm)
+        Rb               1  72.19%  no           50.01
+        Rb-CPE           3   0.29%  yes          50.01
+        Rb-C             2   0.29%  yes          50.01
+
+      Simplest adequate model: Rb-C
+        Rb     50.01  ohm
+        C   1.000e-5  F
+
+      Leftover errors (measured - fitted) / |Z|, at worst 0.43% on line 4:
+        line     Hz    real  imaginary
+           3  10000   0.38%     -0.02%
+           4   1000  -0.40%     -0.16%
+           6     30   0.00%      0.09%
+           7     10   0.00%     -0.04%
+
+      Frequencies: 4 used, 3 left out
         line       Hz  reason
            2  1000000  inductive, which no resistive or capacitive element is
-           3     1000  named by --skip-line
-           4      100  a value is missing or isn't a number
-           6        1  below --min-hz
+           5      100  a value is missing or isn't a number
+           8        1  below --min-hz
 
       """
   })
 }
 
-test "a sweep that can't be read is refused" with scenarios {
+test "every line is listed, even when there are too few to fit" with scenarios {
   with_tool(() => {
-    expect run_command("x") == refusal("\"x\": no such file or folder")
-    expect run_command("-", input: "") == refusal("the sweep is empty")
-    expect run_command("rough.csv --skip-line 1")
+    outcome = run_command("rough.csv {cell} -m Rb -m Rb-CPE --min-hz 5 --skip-line 3")
+    expect outcome.exit_code == 1
+    expect outcome.stdout == """
+      Conductivity withheld: these models need at least 4 different usable frequencies.
+
+      Usable frequencies:
+        line    Hz
+           4  1000
+           6    30
+           7    10
+
+      Frequencies: 3 used, 4 left out
+        line       Hz  reason
+           2  1000000  inductive, which no resistive or capacitive element is
+           3    10000  named by --skip-line
+           5      100  a value is missing or isn't a number
+           8        1  below --min-hz
+
+      """
+  })
+}
+
+test "measuring one frequency again doesn't make it two" with scenarios {
+  with_tool(() => {
+    points = List.filled(each(0, 20), Point { line: 2, hz: 100, ohms: resistor(50) })
+    expect headline(points, "-m Rb")
+      == (1, "Conductivity withheld: these models need at least 2 different usable frequencies.")
+  })
+}
+
+test "an inadequate model gives no conductivity" with scenarios {
+  with_tool(() => {
+    points = Scan {}.measure(w => cells.blocking(w))
+    expect headline(points, "-m Rb -m Rb-C") == (1, "Conductivity withheld: no model is adequate.")
+    expect headline(points, "-m Rb -m Rb-C -m Rb-CPE") == (0, "Conductivity: 5.000 mS/cm")
+  })
+}
+
+test "two circuits with the same impedance disagree, unless the tolerance allows it"
+    with scenarios {
+  with_tool(() => {
+    // The second model fits this exactly too, but with 110 ohms for its Rb.
+    points = Scan {}.measure(w => resistor(100) + parallel(resistor(1000), capacitor(1e-6, w)))
+    models = "-m 'Rb-p(R1,C1)' -m 'p(Rb-C1,R1)'"
+    expect headline(points, "{models} --tolerance 9.9")
+      == (
+        1,
+        "Conductivity withheld: Rb-p(R1,C1) and p(Rb-C1,R1) are both adequate, "
+          + "but disagree about it by more than 9.90%.",
+      )
+    expect headline(points, "{models} --tolerance 10.1").0 == 0
+  })
+}
+
+test "a sweep or a model that can't be read is refused" with scenarios {
+  with_tool(() => {
+    expect run_command("x {cell} -m Rb") == refusal("\"x\": no such file or folder")
+    expect run_command("- {cell} -m Rb", input: "") == refusal("the sweep is empty")
+    expect run_command("rough.csv {cell} -m Rb --skip-line 1")
       == refusal("--skip-line 1: that line isn't a measurement")
+    expect run_command("rough.csv {cell} -m Rb-L")
+      == refusal("model Rb-L, column 4: expected Rb, R, C, CPE, W, Ws, Wo or p(")
   })
 }
 
 test "options that make no sense are refused" with scenarios {
   with_tool(() => {
-    options = each("--min-hz 9 --max-hz 1", "--min-hz 0", "--max-misfit 0", "--max-misfit nan")
+    options = each(
+      "{cell} -m Rb --min-hz 9 --max-hz 1",
+      "{cell} -m Rb --min-hz 0",
+      "{cell} -m Rb --max-misfit 0",
+      "{cell} -m Rb --max-misfit nan",
+      "{cell} -m Rb --tolerance -1",
+      "--gap-cm 1 --area-cm2 0 -m Rb",
+      "--gap-cm 1 -m Rb",
+      cell,
+    )
+
     expect run_command("rough.csv {options}").exit_code == 2
   })
 }

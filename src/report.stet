@@ -1,12 +1,101 @@
 // Words the results for people.
 import unicode
-import ./sweep { Sweep }
+import ./analysis { Analysis }
+import ./fit { Fit }
+import ./numbers { percent, significant }
+import ./sweep { Point, Sweep }
+import ./verdict { Limits, Verdict }
 
-fn indented_table(rows: [List<Text>], alignments: [unicode.Align]) -> Text {
-  unicode.format_table(rows, alignments).lines().map(line => "  {line}\n").join("")
+pub fn text(sweep: Sweep, analysis: Analysis, limits: Limits) -> Text {
+  var sections: List<Text> = match analysis {
+    :too_few_frequencies(needed) => [
+      withheld("these models need at least {needed} different usable frequencies"),
+      used_section(sweep.used),
+    ]
+    :fitted(fits, verdict) => {
+      (title, shown) = featured(verdict)
+      [
+        headline(fits, verdict, limits),
+        models_section(fits, limits),
+        values_section(title, fits[shown]),
+        leftovers_section(fits[shown], sweep.used),
+      ]
+    }
+  }
+
+  sections.push(sweep_section(sweep))
+  sections.join("\n")
 }
 
-pub fn sweep_section(sweep: Sweep) -> Text {
+fn withheld(reason: Str) -> Text { "Conductivity withheld: {reason}.\n" }
+
+fn headline(fits: [Fit], verdict: Verdict, limits: Limits) -> Text {
+  match verdict {
+    :determined(_, siemens_per_cm) => "Conductivity: {significant(siemens_per_cm * 1000)} mS/cm\n"
+    :none_adequate(_) => withheld("no model is adequate")
+    :disputed(_, first, second) => withheld(
+      "{fits[first].name} and {fits[second].name} are both adequate, "
+        + "but disagree about it by more than {percent(limits.tolerance)}"
+    )
+  }
+}
+
+// The model that's shown in full. Even an inadequate one shows where the trouble is.
+table featured(verdict: Verdict) -> (Str, Size) {
+  :determined(chosen, _) or :disputed(chosen, _, _) => ("Simplest adequate model", chosen)
+  :none_adequate(closest)                           => ("Closest model, which isn't adequate", closest)
+}
+
+fn indented_table(rows: [List<Text>], alignments: [unicode.Align]) -> Text {
+  unicode.format_table(rows, alignments).lines().map(line => "  {line.trim_end()}\n").join("")
+}
+
+fn models_section(fits: [Fit], limits: Limits) -> Text {
+  var rows: List<List<Text>> = [["model", "parameters", "misfit", "adequate", "Rb (ohm)"]]
+  for fit in fits {
+    rows.push([
+      fit.name,
+      "{fit.parameter_count}",
+      percent(fit.misfit),
+      if limits.is_adequate(fit) { "yes" } else { "no" },
+      significant(fit.bulk_ohms),
+    ])
+  }
+
+  "Models, which are adequate up to a misfit of {percent(limits.max_misfit)}:\n"
+    + indented_table(rows, [:left, :right, :right, :left, :right])
+}
+
+fn values_section(title: Str, fit: Fit) -> Text {
+  var rows = List<List<Text>>()
+  for value in fit.values {
+    rows.push([value.name, significant(value.amount), value.unit])
+  }
+
+  "{title}: {fit.name}\n" + indented_table(rows, [:left, :right])
+}
+
+fn leftovers_section(fit: Fit, points: [Point]) -> Text {
+  var rows: List<List<Text>> = [["line", "Hz", "real", "imaginary"]]
+  for i, point in points {
+    leftover = fit.leftovers[i]
+    rows.push(["{point.line}", "{point.hz}", percent(leftover.re), percent(leftover.im)])
+  }
+
+  worst = fit.leftovers.find_max_by(leftover => leftover.abs()) else panic("a fit has points")
+  "Leftover errors (measured - fitted) / |Z|, "
+    + "at worst {percent(fit.leftovers[worst].abs())} on line {points[worst].line}:\n"
+    + indented_table(rows, [:right, :right, :right, :right])
+}
+
+// Stands in for the leftovers when nothing was fitted, so that every frequency is still listed.
+fn used_section(points: [Point]) -> Text {
+  var rows: List<List<Text>> = [["line", "Hz"]]
+  for point in points { rows.push(["{point.line}", "{point.hz}"]) }
+  "Usable frequencies:\n" + indented_table(rows, [:right, :right])
+}
+
+fn sweep_section(sweep: Sweep) -> Text {
   summary = "Frequencies: {sweep.used.size} used, {sweep.left_out.size} left out\n"
   if sweep.left_out.is_empty() { return summary }
 
