@@ -18,7 +18,7 @@ pub fn analyze(sweep: Sweep, models: [Model], cell: Cell, limits: Limits) -> Ana
   }
 
   target = Target.new(sweep.used)
-  fits = models.map(model => Fit.of(model, target))
+  fits = models.map(model => Fit.of(model, target, limits.tolerance))
   :fitted(fits, verdict.decide(fits, cell, limits))
 }
 

@@ -2,8 +2,9 @@
 import random
 import ./complex { Complex }
 import ./elements { Amount, Value }
-import ./least_squares { Solution }
+import ./least_squares { Bounds, Solution }
 import ./model { Model }
+import ./noise
 import ./target { Target }
 
 pub data Fit {
@@ -13,6 +14,7 @@ pub data Fit {
   bulk_ohms: Amount,
   leftovers: List<Complex>,  // One for each point, as a fraction of its |Z|.
   misfit: Amount,            // The root mean square of the leftovers.
+  rival_ohms: Amount?,       // An Rb beyond the tolerance that fits as well, if one was found.
 }
 
 const starts_per_parameter = 8
@@ -31,15 +33,52 @@ fn search(model: Model, target: Target) -> List<Solution> {
   solutions.sorted_by(solution => solution.cost)
 }
 
-pub fn Fit.of(model: Model, target: Target) -> Fit {
+// Looks for a fit that the sweep can't tell from the best one, but whose Rb is different by the
+// tolerance or more, and returns that Rb.
+fn find_rival(
+  model: Model,
+  target: Target,
+  solutions: [Solution],
+  allowance: F64,
+  tolerance: F64,
+) -> Amount? {
+  best = solutions[0]
+  level = best.parameters[model.bulk]
+  margin = tolerance.log1p()
+  ceiling = best.cost + allowance
+  good = solutions.filter(solution => solution.cost <= ceiling)
+  if good.first_where(other => (other.parameters[model.bulk] - level).abs() > margin) is some(far) {
+    return far.parameters[model.bulk].exp()
+  }
+
+  // The starts may all have ended in the same part of a flat valley. So hold Rb at each edge of the
+  // tolerance, and see whether the other elements can make up for it.
+  var bounds = target.bounds(model)
+  for edge in [level - margin, level + margin] {
+    bounds[model.bulk] = Bounds { low: edge, high: edge }
+    if good.any(start => target.descend(model, start.parameters, bounds).cost <= ceiling) {
+      return edge.exp()
+    }
+  }
+
+  none
+}
+
+// The tolerance is a fraction.
+pub fn Fit.of(model: Model, target: Target, tolerance: Amount) -> Fit {
+  require target.points.size > model.parameter_count()
+
   solutions = search(model, target)
   best = solutions[0]
+  leftovers = target.leftovers(model, best.parameters)
+  allowance = noise.allowance(leftovers, model.parameter_count())
   Fit {
     name: model.name,
     parameter_count: model.parameter_count(),
     values: model.values(best.parameters, target.w0),
     bulk_ohms: best.parameters[model.bulk].exp(),
-    leftovers: target.leftovers(model, best.parameters),
+    leftovers,
     misfit: (best.cost / F64(target.points.size)).sqrt(),
+    rival_ohms: find_rival(model, target, solutions, allowance, tolerance),
   }
 }

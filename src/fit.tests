@@ -1,7 +1,9 @@
-import ./cells { Scan }
+import ./cells { Scan, capacitor, parallel, resistor }
 import ./sweep { Point }
 
-fn fitted(model: Str, points: [Point]) -> Fit { Fit.of(Model.parse(model), Target.new(points)) }
+fn fitted(model: Str, points: [Point]) -> Fit {
+  Fit.of(Model.parse(model), Target.new(points), 0.05)
+}
 
 fn Fit.has_values(self, expected: [F64], tolerance: F64) -> Bool {
   @values.size == expected.size
@@ -44,6 +46,34 @@ test "a sweep that a negative resistance would fit best gets one near zero" {
   expect 0 <= fitted("Rb-CPE", points).bulk_ohms < 1e-3
 }
 
+test "a sweep that reaches the resistive plateau has no rival fit" {
+  noise = each(0.0, 0.01)
+  expect fitted("Rb-CPE", Scan { noise }.measure(w => cells.blocking(w))).rival_ohms is none
+
+  points = Scan { decades: 7, noise }.measure(w => cells.randles(w))
+  expect fitted("Rb-p(R1-W,CPE)", points).rival_ohms is none
+}
+
+test "a sweep that stops short of it fits well, but has a rival" {
+  points = Scan { top_hz: 1, decades: 2, noise: each(0.0, 0.005) }.measure(w => cells.blocking(w))
+  fit = fitted("Rb-CPE", points)
+  expect fit.misfit < 0.01 and fit.rival_ohms is not none
+}
+
+test "a model with another resistance that can stand in for Rb has a rival" {
+  points = Scan { noise: each(0.0, 0.005) }.measure(w => cells.blocking(w))
+  expect fitted(each("Rb-R1-CPE", "Rb-p(R1,C1)-CPE", "p(Rb,R1)-CPE"), points).rival_ohms is not none
+}
+
+test "a model whose arcs can change places has a rival" {
+  points = Scan { decades: 6 }.measure(w => {
+    parallel(resistor(100), capacitor(1e-7, w)) + parallel(resistor(400), capacitor(1e-4, w))
+  })
+
+  fit = fitted("p(Rb,C1)-p(R2,C2)", points)
+  expect fit.rival_ohms is some(rival) and (rival + fit.bulk_ohms).is_near(500, 1e-3)
+}
+
 table Reading | ohms: Complex {
   tiny        | Complex { re: 1e-30, im: 0 }
   ordinary    | Complex { re: 3, im: -4 }
@@ -61,6 +91,9 @@ type Readings = List<(Frequency, Reading)> where 1 <= it.size <= 5
 
 test "no readings make a value negative or the misfit undefined" (readings: Readings) {
   points = readings.map(((at, reading)) => Point { line: 2, hz: at.hz, ohms: reading.ohms })
-  fit = fitted(each("p(Rb,C)-CPE", "Rb-p(Ws,Wo,W)"), points)
+
+  // The readings are repeated, since a fit needs more points than parameters.
+  repeated = List.filled_by(7, i => points[i % points.size])
+  fit = fitted(each("p(Rb,C)-CPE", "Rb-p(Ws,Wo,W)"), repeated)
   expect fit.misfit.is_finite() and fit.values.all(value => value.amount >= 0)
 }

@@ -119,6 +119,18 @@ test "two circuits with the same impedance disagree, unless the tolerance allows
   })
 }
 
+test "one adequate model isn't enough if the sweep stops too low" with scenarios {
+  with_tool(() => {
+    points = Scan { top_hz: 1, decades: 2 }.measure(w => cells.blocking(w))
+    expect headline(points, "-m Rb-CPE")
+      == (
+        1,
+        "Conductivity withheld: the sweep doesn't determine Rb, "
+          + "as Rb-CPE fits about as well with 47.62 ohm as with 50.00.",
+      )
+  })
+}
+
 test "a sweep or a model that can't be read is refused" with scenarios {
   with_tool(() => {
     expect run_command("x {cell} -m Rb") == refusal("\"x\": no such file or folder")

@@ -37,13 +37,21 @@ fn headline(fits: [Fit], verdict: Verdict, limits: Limits) -> Text {
       "{fits[first].name} and {fits[second].name} are both adequate, "
         + "but disagree about it by more than {percent(limits.tolerance)}"
     )
+    :ambiguous(_, culprit, rival_ohms) => withheld(
+      "the sweep doesn't determine Rb, as {fits[culprit].name} fits about as well "
+        + "with {significant(rival_ohms)} ohm as with {significant(fits[culprit].bulk_ohms)}"
+    )
   }
 }
 
 // The model that's shown in full. Even an inadequate one shows where the trouble is.
-table featured(verdict: Verdict) -> (Str, Size) {
-  :determined(chosen, _) or :disputed(chosen, _, _) => ("Simplest adequate model", chosen)
-  :none_adequate(closest)                           => ("Closest model, which isn't adequate", closest)
+fn featured(verdict: Verdict) -> (Str, Size) {
+  match verdict {
+    :none_adequate(closest) => ("Closest model, which isn't adequate", closest)
+    :determined(chosen, _) | :disputed(chosen, _, _) | :ambiguous(chosen, _, _) => {
+      ("Simplest adequate model", chosen)
+    }
+  }
 }
 
 fn indented_table(rows: [List<Text>], alignments: [unicode.Align]) -> Text {

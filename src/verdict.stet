@@ -13,6 +13,7 @@ pub type Verdict =
   | determined(chosen: Size, siemens_per_cm: F64)
   | none_adequate(closest: Size)
   | disputed(chosen: Size, first: Size, second: Size)
+  | ambiguous(chosen: Size, culprit: Size, rival_ohms: Amount)
 
 pub fn Limits.is_adequate(self, fit: Fit) -> Bool { fit.misfit <= @max_misfit }
 
@@ -64,12 +65,14 @@ pub fn decide(fits: [Fit], cell: Cell, limits: Limits) -> Verdict {
   require not fits.is_empty()
 
   claim (result is :determined(_, _))
-    == (fits.any(fit => fit.misfit <= limits.max_misfit) and all_adequate_agree(fits, cell, limits))
+    == (fits.any(fit => fit.misfit <= limits.max_misfit)
+      and all_adequate_agree(fits, cell, limits)
+      and fits.all(fit => fit.misfit > limits.max_misfit or fit.rival_ohms is none))
 
   claim match result {
     :determined(chosen, conductivity) => is_simplest_adequate(fits, limits, chosen)
       and identical(conductivity, conductivity_by(fits[chosen], cell))
-    :disputed(chosen, _, _) => is_simplest_adequate(fits, limits, chosen)
+    :disputed(chosen, _, _) | :ambiguous(chosen, _, _) => is_simplest_adequate(fits, limits, chosen)
     :none_adequate(_) => fits.all(fit => fit.misfit > limits.max_misfit)
   }
 
@@ -88,6 +91,12 @@ pub fn decide(fits: [Fit], cell: Cell, limits: Limits) -> Verdict {
 
   if find_dispute(fits, cell, limits) is some((first, second)) {
     return :disputed(chosen, first, second)
+  }
+
+  for i, fit in fits {
+    if limits.is_adequate(fit) and fit.rival_ohms is some(rival) {
+      return :ambiguous(chosen, i, rival)
+    }
   }
 
   :determined(chosen, cell.conductivity(fits[chosen]))

@@ -2,7 +2,7 @@ const cell = Cell { gap_cm: 0.5, area_cm2: 2 }
 const limits = Limits { max_misfit: 0.02, tolerance: 0.25 }
 
 fn fit_with(parameter_count: Size, misfit: Amount, bulk_ohms: Amount) -> Fit {
-  Fit { name: "", parameter_count, values: [], bulk_ohms, leftovers: [], misfit }
+  Fit { name: "", parameter_count, values: [], bulk_ohms, leftovers: [], misfit, rival_ohms: none }
 }
 
 test "the simplest adequate model gives the conductivity" {
@@ -29,4 +29,12 @@ test "models may differ by the tolerance, and no more" {
 test "two models on either side of the chosen one can disagree" {
   fits = [fit_with(2, 0.01, 50), fit_with(3, 0.01, 60), fit_with(4, 0.01, 42)]
   expect decide(fits, cell, limits) == :disputed(0, 2, 1)
+}
+
+test "a rival fit matters in any adequate model, and in no other" {
+  simple = fit_with(2, 0.01, 50)
+  loose = Fit { ..fit_with(5, 0.01, 50), rival_ohms: 30 }
+  expect decide([loose], cell, limits) == :ambiguous(0, 0, 30)
+  expect decide([simple, loose], cell, limits) == :ambiguous(0, 1, 30)
+  expect decide([simple, Fit { ..loose, misfit: 0.03 }], cell, limits) == :determined(0, 0.005)
 }
