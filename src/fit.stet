@@ -30,6 +30,16 @@ fn search(model: Model, target: Target) -> List<Solution> {
     solutions.push(target.descend(model, target.random_start(model, edit rng), bounds))
   }
 
+  solutions.sort_by(solution => solution.cost)
+
+  // Which arc is the electrolyte's is too important to leave to chance.
+  for start in model.exchanges(solutions[0].parameters) {
+    solution = target.descend(model, start, bounds)
+
+    // An exchange can put an element so far out of scale that the cost overflows.
+    if solution.cost.is_finite() { solutions.push(solution) }
+  }
+
   solutions.sorted_by(solution => solution.cost)
 }
 

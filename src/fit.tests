@@ -74,6 +74,17 @@ test "a model whose arcs can change places has a rival" {
   expect fit.rival_ohms is some(rival) and (rival + fit.bulk_ohms).is_near(500, 1e-3)
 }
 
+// Every random start that fitted this sweep gave Rb the large arc.
+test "arcs that barely show can change places with Rb too" {
+  points = Scan { top_hz: 4.9e4, decades: 6 }.measure(w => {
+    parallel(resistor(1.5), capacitor(8.5e-9, w))
+      + parallel(resistor(4.3), capacitor(2.6e-7, w))
+      + parallel(resistor(87), capacitor(4.9e-7, w))
+  })
+
+  expect fitted("p(Rb,C)-p(R1,C1)-p(R2,C2)", points).rival_ohms is not none
+}
+
 table Reading | ohms: Complex {
   tiny        | Complex { re: 1e-30, im: 0 }
   ordinary    | Complex { re: 3, im: -4 }

@@ -90,6 +90,35 @@ pub fn Model.values(self, parameters: [F64], w0: F64) -> List<Value> {
   @elements.flat_map(element => element.kind.values(element.name, element.own(parameters), w0))
 }
 
+// Trades the levels of two elements, and their shapes too if they're of one kind.
+fn exchange(edit parameters: [F64], a: Element, b: Element) {
+  count = if a.kind == b.kind { a.kind.parameter_count } else { 1 }
+  for i in 0..count { parameters.swap(a.first + i, b.first + i) }
+}
+
+// Returns the parameters with Rb and another resistor exchanged, in every way: by themselves, and
+// along with any two of the other elements, as when two arcs change places.
+pub fn Model.exchanges(self, parameters: [F64]) -> List<List<F64>> {
+  reactive = @elements.filter(element => element.kind != :resistor)
+  var variants = List<List<F64>>()
+  for resistor in @elements {
+    if resistor.kind != :resistor or resistor.first == @bulk { continue }
+
+    var exchanged = copy parameters
+    exchanged.swap(@bulk, resistor.first)
+    variants.push(exchanged)
+    for i, a in reactive {
+      for b in reactive[..i] {
+        var variant = copy exchanged
+        exchange(edit variant, a, b)
+        variants.push(variant)
+      }
+    }
+  }
+
+  variants
+}
+
 // `ratios` are the frequencies, as w/w0.
 pub fn Model.response(self, parameters: [F64], ratios: [F64]) -> Response {
   require parameters.size == @parameter_count()

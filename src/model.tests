@@ -33,6 +33,13 @@ test "nested branches add up as resistors do" {
   expect ohms.re.is_near(1 / (1 / 2.2 + 1 / 3.0), 1e-12)
 }
 
+test "Rb is exchanged with each other resistor, alone and with its arc" {
+  expect Model.parse("p(Rb,CPE)-p(R1,CPE1)").exchanges([1, 2, 3, 4, 5, 6])
+    == [[4, 2, 3, 1, 5, 6], [4, 5, 6, 1, 2, 3]]
+  expect Model.parse("p(Rb,C)-p(R1,CPE1)").exchanges([1, 2, 3, 4, 5])[1] == [3, 4, 1, 2, 5]
+  expect Model.parse("p(Rb,C)-CPE").exchanges([1, 2, 3, 4]).is_empty()
+}
+
 test "every derivative matches a finite difference" {
   model = Model.parse("p(Rb,C)-p(R1-Ws,CPE,W-p(R2,Wo))")
   parameters = List.filled_by(model.parameter_count(), i => 0.3 + 0.05 * F64(i))
