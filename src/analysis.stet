@@ -5,16 +5,23 @@ import ./sweep { Sweep }
 import ./target { Target }
 import ./verdict { Cell, Limits, Verdict }
 
-pub type Analysis = too_few_frequencies(needed: Size) | fitted(List<Fit>, Verdict)
+pub type Analysis = not_fitted(Obstacle) | fitted(List<Fit>, Verdict)
+
+pub type Obstacle = mostly_unphysical | too_few_frequencies(needed: Size)
 
 pub fn analyze(sweep: Sweep, models: [Model], cell: Cell, limits: Limits) -> Analysis {
   require not models.is_empty()
+
+  // If the imaginary part has the wrong sign, all that's left is a flat stretch of the sweep. A
+  // model may fit that well, and take the electrodes' resistance for the electrolyte's.
+  unphysical = sweep.left_out.count(entry => entry.reason is :inductive | :negative_real)
+  if unphysical > sweep.used.size { return :not_fitted(:mostly_unphysical) }
 
   // With too few points any model fits, so a good fit would mean nothing. The largest model isn't
   // just dropped, since it's the one that might have disagreed.
   largest = models.map(model => model.parameter_count()).max() else panic("there's a model")
   if Set.of(sweep.used.map(point => point.hz.bits())).size <= largest {
-    return :too_few_frequencies(largest + 1)
+    return :not_fitted(:too_few_frequencies(largest + 1))
   }
 
   target = Target.new(sweep.used)

@@ -95,6 +95,20 @@ test "measuring one frequency again doesn't make it two" with scenarios {
   })
 }
 
+test "the flat end of a sweep with the wrong sign isn't taken for the electrolyte" with scenarios {
+  with_tool(() => {
+    points = Scan { top_hz: 1e4, decades: 5 }.measure(w => {
+      resistor(20) + parallel(resistor(150), capacitor(-1e-5, w))
+    })
+
+    expect headline(points, "-m Rb")
+      == (
+        1,
+        "Conductivity withheld: most of the sweep is inductive or negative, so check its signs.",
+      )
+  })
+}
+
 test "an inadequate model gives no conductivity" with scenarios {
   with_tool(() => {
     points = Scan {}.measure(w => cells.blocking(w))

@@ -1,6 +1,6 @@
 // Words the results for people.
 import unicode
-import ./analysis { Analysis }
+import ./analysis { Analysis, Obstacle }
 import ./fit { Fit }
 import ./numbers { percent, significant }
 import ./sweep { Point, Sweep }
@@ -8,10 +8,7 @@ import ./verdict { Limits, Verdict }
 
 pub fn text(sweep: Sweep, analysis: Analysis, limits: Limits) -> Text {
   var sections: List<Text> = match analysis {
-    :too_few_frequencies(needed) => [
-      withheld("these models need at least {needed} different usable frequencies"),
-      used_section(sweep.used),
-    ]
+    :not_fitted(obstacle) => [withheld(explain(obstacle)), used_section(sweep.used)]
     :fitted(fits, verdict) => {
       (title, shown) = featured(verdict)
       [
@@ -28,6 +25,15 @@ pub fn text(sweep: Sweep, analysis: Analysis, limits: Limits) -> Text {
 }
 
 fn withheld(reason: Str) -> Text { "Conductivity withheld: {reason}.\n" }
+
+fn explain(obstacle: Obstacle) -> Text {
+  match obstacle {
+    :mostly_unphysical => "most of the sweep is inductive or negative, so check its signs"
+    :too_few_frequencies(needed) => {
+      "these models need at least {needed} different usable frequencies"
+    }
+  }
+}
 
 fn headline(fits: [Fit], verdict: Verdict, limits: Limits) -> Text {
   match verdict {
