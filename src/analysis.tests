@@ -1,0 +1,56 @@
+// These tests simulate cells whose conductivity is known, and look only at the final answer.
+import ./cells { Scan, capacitor, cpe, parallel, resistor }
+import ./complex { Complex }
+import ./sweep { Point }
+
+// With this cell, the conductivity is 1 / Rb.
+const cell = Cell { gap_cm: 1, area_cm2: 1 }
+const limits = Limits { max_misfit: 0.02, tolerance: 0.05 }
+
+fn conductivity(points: [Point], circuits: [Str]) -> F64? {
+  sweep = Sweep { header_line: 1, used: points, left_out: [] }
+  models = circuits.map(circuit => Model.parse(circuit))
+  :fitted(_, :determined(_, reported)) = analyze(sweep, models, cell, limits) else return none
+  reported
+}
+
+fn is_right(reported: F64, true_ohms: F64) -> Bool { 1 / 1.05 < reported * true_ohms < 1.05 }
+
+test "however little of the plateau is measured, an answer is right" {
+  scan = Scan { top_hz: each(1.0, 10.0, 30.0, 100.0, 1e3, 1e5), noise: each(0.0, 0.003, 0.01) }
+  reported = conductivity(scan.measure(w => cells.blocking(w)), ["Rb-C", "Rb-CPE", "p(Rb,C)-CPE"])
+  if reported is some(value) { expect is_right(value, 50) }
+  if scan.top_hz >= 1e3 { expect reported is not none }
+}
+
+// The ideal capacitor can be adequate here, though it puts the electrodes' losses into Rb.
+test "a model that's slightly wrong doesn't give a wrong answer" {
+  scan = Scan { top_hz: each(10.0, 30.0, 100.0, 300.0, 1e3), decades: 2, noise: each(0.0, 0.003) }
+  exponent = each(0.98, 0.99, 0.995)
+  points = scan.measure(w => resistor(50) + cpe(2e-5, exponent, w))
+  if conductivity(points, ["Rb-C"]) is some(value) { expect is_right(value, 50) }
+}
+
+table Chemistry | circuit: Str {
+  geometric     | "p(Rb,C)-CPE"
+  randles       | "Rb-p(R1-W,CPE)"
+  two_arcs      | "Rb-p(R1,CPE1)-p(R2,C2)"
+}
+
+fn Chemistry.ohms(self, w: F64) -> Complex {
+  match self {
+    :geometric => parallel(resistor(20), capacitor(1e-7, w)) + cpe(1e-3, 0.8, w)
+    :randles => cells.randles(w)
+    :two_arcs => resistor(20)
+      + parallel(resistor(15), cpe(1e-5, 0.85, w))
+      + parallel(resistor(80), capacitor(1e-3, w))
+  }
+}
+
+test "a full, noisy sweep gets its answer, beside models that are too simple" {
+  chemistry = each(Chemistry.all)
+  scan = Scan { top_hz: 1e6, decades: 7, noise: 0.005, seed: each(1, 2, 3) }
+  points = scan.measure(w => chemistry.ohms(w))
+  reported = conductivity(points, ["Rb-CPE", chemistry.circuit, "Rb-p(R1,C1)"])
+  expect reported is some(value) and is_right(value, 20)
+}
