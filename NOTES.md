@@ -18,3 +18,17 @@
 4. Every frequency that I measured is either used, or listed with the reason for leaving it out.
 5. The model that I'm given is the simplest adequate one.
 6. The conductivity is my cell's gap, divided by its area and by that model's `Rb`.
+
+## Other rules
+- Of two adequate models with as many parameters, the closer fit is chosen, and then the earlier.
+- If no model is adequate, the closest one's values and leftover errors are shown, and marked so.
+- A withheld conductivity appears nowhere in the report, though each model's Rb does.
+- The same input always gives the same report.
+- No point is dropped just for fitting badly.
+- A reading is inductive, or has a negative real part, only if that part is more than
+  `--max-misfit` of its |Z|. Less than that is taken for noise, and used.
+- A frequency or a |Z| outside 1e-30 to 1e30 is left out, which catches instruments' overload marks.
+- A frequency that's measured twice is used twice, but counts once toward having enough.
+- "About as well" is judged from the best fit's own leftover errors. Errors that drift with
+  frequency count as fewer measurements, and no reading is trusted to better than 0.1%.
+- `--skip-line` counts every line of the file from 1, and refuses a line that isn't a measurement.
