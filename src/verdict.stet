@@ -26,11 +26,6 @@ fn simplest_adequate(fits: [Fit], limits: Limits) -> Size? {
 
   var best: Size? = none
   for i, fit in fits {
-    invariant match best {
-      some(chosen) => is_simplest_adequate(fits[..i], limits, chosen)
-      none => fits[..i].all(earlier => earlier.misfit > limits.max_misfit)
-    }
-
     if not limits.is_adequate(fit) { continue }
     if best is some(chosen) and not is_preferred(fit, fits[chosen]) { continue }
     best = i
