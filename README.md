@@ -21,7 +21,10 @@ compiler and the GNU C library, whose `cpow`, `csqrt` and `ctanh` run in a sandb
       CPE.n    0.8804
 
 The report goes on with the leftover error at each frequency that was used, and the reason for each
-that wasn't. Add `--max-hz 30`, and the fit is still good but the conductivity is withheld.
+that wasn't. The low end of the same sweep fits just as well, but gives no conductivity:
+
+    $ tmp/main samples/blocking.csv --gap-cm 0.5 --area-cm2 2 -m Rb-CPE --max-hz 30
+    Conductivity withheld: the sweep doesn't determine Rb, as Rb-CPE fits about as well with 45.98 ohm as with 48.28.
 
 It exits with 0 if it reports a conductivity, 1 if it withholds it, 2 for bad options or input, and
 3 if the report couldn't be written. `--help` lists the options.
