@@ -42,6 +42,7 @@ fn is_preferred(fit: Fit, other: Fit) -> Bool {
 // Compares every pair, since two models that are each near the chosen one may be far apart.
 fn find_dispute(fits: [Fit], cell: Cell, limits: Limits) -> (Size, Size)? {
   claim (result is none) == all_adequate_agree(fits, cell, limits)
+  claim if result is some((first, second)) { are_in_dispute(fits, cell, limits, first, second) }
 
   for i, first in fits {
     for j, second in fits {
@@ -71,6 +72,20 @@ pub fn decide(fits: [Fit], cell: Cell, limits: Limits) -> Verdict {
     :none_adequate(_) => fits.all(fit => fit.misfit > limits.max_misfit)
   }
 
+  // The user drops a candidate by these names, so each has to be of a model that's to blame.
+  claim match result {
+    :determined(_, _) => true
+    :none_adequate(closest) =>
+      closest < fits.size and fits.all(fit => fits[closest].misfit <= fit.misfit)
+    :disputed(_, first, second) => are_in_dispute(fits, cell, limits, first, second)
+    :ambiguous(_, culprit, rival_ohms) => culprit < fits.size
+      and fits[culprit].misfit <= limits.max_misfit
+      and fits[culprit].rival_ohms == rival_ohms
+  }
+
+  // Nobody is told that a model disagrees with itself.
+  claim if result is :disputed(_, first, second) { first != second }
+
   // Nobody is given a number that an adequate model is too far from, in either direction.
   claim if result is :determined(_, reported) {
     every fit in fits {
@@ -85,6 +100,7 @@ pub fn decide(fits: [Fit], cell: Cell, limits: Limits) -> Verdict {
     else return :none_adequate(fits.find_min_by(fit => fit.misfit) else panic("there's a fit"))
 
   if find_dispute(fits, cell, limits) is some((first, second)) {
+    proof agrees_with_itself(conductivity_by(fits[first], cell), 1 + limits.tolerance)
     return :disputed(chosen, first, second)
   }
 
@@ -103,10 +119,25 @@ spec fn conductivity_by(fit: Fit, cell: Cell) -> F64 {
   cell.gap_cm / (cell.area_cm2 * fit.bulk_ohms)
 }
 
+// Of two with as many parameters it's the closer fit, and then the earlier.
 spec fn is_simplest_adequate(fits: [Fit], limits: Limits, chosen: Int) -> Bool {
-  0 <= chosen < fits.size and fits[chosen].misfit <= limits.max_misfit and every fit in fits {
-    if fit.misfit <= limits.max_misfit { fits[chosen].parameter_count <= fit.parameter_count }
+  0 <= chosen < fits.size and fits[chosen].misfit <= limits.max_misfit and every i, fit in fits {
+    if fit.misfit <= limits.max_misfit {
+      fits[chosen].parameter_count <= fit.parameter_count
+        and if fits[chosen].parameter_count == fit.parameter_count {
+          fits[chosen].misfit < fit.misfit or (fits[chosen].misfit == fit.misfit and chosen <= i)
+        }
+    }
   }
+}
+
+spec fn are_in_dispute(fits: [Fit], cell: Cell, limits: Limits, first: Int, second: Int) -> Bool {
+  0 <= first < fits.size
+    and 0 <= second < fits.size
+    and fits[first].misfit <= limits.max_misfit
+    and fits[second].misfit <= limits.max_misfit
+    and conductivity_by(fits[first], cell)
+      > conductivity_by(fits[second], cell) * (1 + limits.tolerance)
 }
 
 spec fn all_adequate_agree(fits: [Fit], cell: Cell, limits: Limits) -> Bool {
@@ -117,4 +148,11 @@ spec fn all_adequate_agree(fits: [Fit], cell: Cell, limits: Limits) -> Bool {
       }
     }
   }
+}
+
+// A conductivity is only negative if Rb is minus zero, and then it's infinite.
+proof fn agrees_with_itself(conductivity: F64, factor: F64) {
+  require factor >= 1, not (-F64.infinity() < conductivity < 0)
+
+  claim not (conductivity > conductivity * factor)
 }
