@@ -20,11 +20,18 @@ pub table Kind   | symbol: Str | parameter_count: Size {
 // An impedance at each frequency, and for each parameter, its derivative at each frequency.
 pub data Response { ohms: List<Complex>, slopes: List<List<Complex>> }
 
+// The prover can't follow exp, so abs, which changes nothing here, shows it the sign.
+pub fn size_at(level: F64) -> F64 {
+  claim not (result < 0)
+
+  level.exp().abs()
+}
+
 // `ratios` are the frequencies, as w/w0.
 pub fn Kind.response(self, parameters: [F64], ratios: [F64]) -> Response {
   require parameters.size == @parameter_count
 
-  size = parameters[0].exp()
+  size = size_at(parameters[0])
   s = ratios.map(ratio => Complex { re: 0, im: ratio })
   match self {
     :resistor => without_shape(s.map(_ => one * size))
@@ -64,24 +71,37 @@ fn finite_warburg(
 pub type Amount = F64 where it >= 0
 
 // A fitted quantity in everyday units. Every one that's reported has this type.
-pub data Value { name: Text, amount: Amount, unit: Text }
+pub type Value { pub readonly name: Text, pub readonly amount: F64, pub readonly unit: Text }
+  where not amount.is_nan()
+  claim not (@amount < 0)
+
+// Nothing tests this sign as the program runs, so it's the proof that rules out a negative one.
+fn resistance(name: Str, level: F64) -> Value {
+  Value { name, amount: size_at(level), unit: "ohm" }
+}
+
+// The sign of any other quantity is checked on every call, by its type.
+fn quantity(name: Str, amount: Amount, unit: Str) -> Value { Value { name, amount, unit } }
 
 // Converts the parameters of the element called `name`.
 pub fn Kind.values(self, name: Str, parameters: [F64], w0: F64) -> List<Value> {
   require parameters.size == @parameter_count
 
-  size = parameters[0].exp()
+  // No resistance is left to the check.
+  claim before quantity(_, _, unit) { unit != "ohm" }
+
+  size = size_at(parameters[0])
   match self {
-    :resistor => [Value { name, amount: size, unit: "ohm" }]
-    :capacitor => [Value { name, amount: 1 / (size * w0), unit: "F" }]
-    :warburg => [Value { name, amount: size * (w0 / 2).sqrt(), unit: "ohm/s^0.5" }]
+    :resistor => [resistance(name, parameters[0])]
+    :capacitor => [quantity(name, 1 / (size * w0), "F")]
+    :warburg => [quantity(name, size * (w0 / 2).sqrt(), "ohm/s^0.5")]
     :constant_phase => [
-      Value { name: "{name}.Q", amount: 1 / (size * w0.pow(parameters[1])), unit: "S*s^n" },
-      Value { name: "{name}.n", amount: parameters[1], unit: "" },
+      quantity("{name}.Q", 1 / (size * w0.pow(parameters[1])), "S*s^n"),
+      quantity("{name}.n", parameters[1], ""),
     ]
     :short_warburg | :open_warburg => [
-      Value { name: "{name}.R", amount: size, unit: "ohm" },
-      Value { name: "{name}.tau", amount: parameters[1].exp() / w0, unit: "s" },
+      resistance("{name}.R", parameters[0]),
+      quantity("{name}.tau", parameters[1].exp() / w0, "s"),
     ]
   }
 }

@@ -32,4 +32,5 @@ test "each element's reported values give its impedance by the textbook formula"
 test "any level gives a resistance that isn't negative" {
   level = each(-1e300, -700.0, -1.0, 0.0, 700.0)
   expect Kind.resistor.values("R", [level], 1)[0].amount >= 0
+  expect each(Kind.short_warburg, :open_warburg).values("W", [level, 0], 1)[0].amount >= 0
 }
