@@ -87,6 +87,16 @@ fn quantity(name: Str, amount: Amount, unit: Str) -> Value { Value { name, amoun
 pub fn Kind.values(self, name: Str, parameters: [F64], w0: F64) -> List<Value> {
   require parameters.size == @parameter_count
 
+  claim if self is :resistor {
+    result.size == 1
+      and result[0].name == name
+      and result[0].amount == size_at(parameters[0])
+      and result[0].unit == "ohm"
+  }
+
+  // Nothing else can be mistaken for the electrolyte.
+  claim if name != "Rb" { result.all(value => value.name != "Rb") }
+
   // No resistance is left to the check.
   claim before quantity(_, _, unit) { unit != "ohm" }
 

@@ -1,9 +1,9 @@
 // Fits one model to a sweep, from several starting points.
 import random
 import ./complex { Complex }
-import ./elements { Amount, Value }
+import ./elements { Amount, Value, size_at }
 import ./least_squares { Bounds, Solution }
-import ./model { Model }
+import ./model { Model, shows_bulk }
 import ./noise
 import ./target { Target }
 
@@ -24,6 +24,8 @@ const seed = 1
 
 // Returns where each start ended, with the best first.
 fn search(model: Model, target: Target) -> List<Solution> {
+  claim every solution in result { not (solution.cost < result[0].cost) }
+
   bounds = target.bounds(model)
   var rng = random.new(seed), solutions = List<Solution>()
   for _ in 0..starts_per_parameter * model.parameter_count() {
@@ -78,17 +80,42 @@ fn find_rival(
 pub fn Fit.of(model: Model, target: Target, tolerance: Amount) -> Fit {
   require target.points.size > model.parameter_count()
 
+  claim result.is_of(model, target.points.size)
+
+  // The report agrees with itself: the verdict's Rb and misfit are those of what's printed.
+  claim shows_bulk(result.values, result.bulk_ohms)
+  claim result.misfit == root_mean_square(result.leftovers)
+
+  // The values and the leftovers are both those of the best fit that was found.
+  claim any search(_, _) returned solutions {
+    identical(result.values, model.values(solutions[0].parameters, target.w0))
+      and any Target.leftovers(_, _, parameters) returned leftovers {
+        identical(parameters, solutions[0].parameters) and identical(leftovers, result.leftovers)
+      }
+  }
+
   solutions = search(model, target)
   best = solutions[0]
   leftovers = target.leftovers(model, best.parameters)
+  squares = leftovers.sum(z => z.re * z.re + z.im * z.im)
   allowance = noise.allowance(leftovers, model.parameter_count())
   Fit {
     name: model.name,
     parameter_count: model.parameter_count(),
     values: model.values(best.parameters, target.w0),
-    bulk_ohms: best.parameters[model.bulk].exp(),
+    bulk_ohms: size_at(best.parameters[model.bulk]),
     leftovers,
-    misfit: (best.cost / F64(target.points.size)).sqrt(),
+    misfit: (squares / F64(leftovers.size)).sqrt(),
     rival_ohms: find_rival(model, target, solutions, allowance, tolerance),
   }
+}
+
+pub spec fn Fit.is_of(self, model: Model, point_count: Int) -> Bool {
+  @name == model.name
+    and @parameter_count == model.elements.sum(element => element.kind.parameter_count)
+    and @leftovers.size == point_count
+}
+
+pub spec fn root_mean_square(leftovers: [Complex]) -> F64 {
+  (leftovers.sum(z => z.re * z.re + z.im * z.im) / F64(leftovers.size)).sqrt()
 }

@@ -1,3 +1,4 @@
+import math { tau }
 import ./cells { Scan, capacitor, parallel, resistor }
 import ./sweep { Point }
 
@@ -16,6 +17,32 @@ test "an exact sweep gives back the cell's values" {
 
   fit = fitted("Rb-p(R1-W,CPE)", Scan { decades: 7 }.measure(w => cells.randles(w)))
   expect fit.has_values([20, 150, 40, 1e-5, 0.9], 1e-7) and fit.misfit < 1e-8
+}
+
+test "Rb is found wherever the model has it" {
+  points = Scan { decades: 7 }.measure(w => cells.randles(w))
+  fit = fitted(each("p(R1-W,CPE)-Rb", "p(CPE,W-R1)-Rb"), points)
+  expect fit.bulk_ohms.is_near(20, 1e-5) and fit.rival_ohms is none
+  expect fit.values.last() is some(last) and last.name == "Rb" and last.amount == fit.bulk_ohms
+
+  // Here it's Rb that the sweep leaves open, and the first parameter that it pins down.
+  low_end = Scan { top_hz: 1, decades: 2 }.measure(w => cells.blocking(w))
+  expect fitted("CPE-Rb", low_end).rival_ohms is some(rival) and rival.is_near(50 / 1.05, 1e-3)
+}
+
+test "the leftovers and the misfit follow from the values, by the textbook formulas" {
+  points = Scan { noise: 0.02 }.measure(w => cells.randles(w))
+  fit = fitted("p(CPE,R1)-Rb", points)
+  [q, n, r1, rb] = fit.values.map(value => value.amount) else panic("the model has four values")
+  var squares = 0.0
+  for i, point in points {
+    ohms = parallel(cells.cpe(q, n, tau * point.hz), resistor(r1)) + resistor(rb)
+    leftover = (point.ohms - ohms) / point.ohms.abs()
+    expect (fit.leftovers[i] - leftover).abs() < 1e-12
+    squares += leftover.abs().powi(2)
+  }
+
+  expect fit.misfit.is_near((squares / 51).sqrt(), 1e-12)
 }
 
 test "the size of the cell doesn't matter" {

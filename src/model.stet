@@ -1,7 +1,7 @@
 // A candidate circuit, such as Rb-p(R1,CPE1)-W. A dash joins parts in series, and p(…) in parallel.
 import scan
 import ./complex { Complex }
-import ./elements { Kind, Response, Value }
+import ./elements { Kind, Response, Value, size_at }
 
 // `first` is the position of its first parameter among the model's.
 pub data Element { name: Text, kind: Kind, first: Size }
@@ -15,6 +15,17 @@ pub type Model {
   pub readonly bulk: Size,  // The position of Rb's level among the parameters.
   circuit: Circuit,
 }
+  claim is_well_formed(@elements)
+  claim any element in @elements { element.name == "Rb" and element.first == @bulk }
+
+// No two elements share a name or a parameter, and Rb is a resistor.
+spec fn is_well_formed(elements: [Element]) -> Bool {
+  every i, element in elements {
+    element.first == elements[..i].sum(earlier => earlier.kind.parameter_count)
+      and (element.name != "Rb" or element.kind == :resistor)
+      and every j in 0..i { elements[j].name != element.name }
+  }
+}
 
 // The name of the electrolyte's own resistance.
 const bulk_name = "Rb"
@@ -27,6 +38,9 @@ fn count_parameters(elements: [Element]) -> Size {
 }
 
 fn parse_element(edit input: scan.Scanner, edit seen: List<Element>) -> Element {
+  proved require is_well_formed(seen)
+  claim is_well_formed(seen)
+
   _ = input.skip_to_token()
   start = input.offset()
   symbol = input.eat_while(letters)
@@ -45,6 +59,9 @@ fn parse_element(edit input: scan.Scanner, edit seen: List<Element>) -> Element 
 }
 
 fn parse_series(edit input: scan.Scanner, edit seen: List<Element>) -> Circuit {
+  proved require is_well_formed(seen)
+  claim is_well_formed(seen)
+
   var parts = List<Circuit>()
   loop {
     if input.eat_keyword("p", letters) {
@@ -58,6 +75,9 @@ fn parse_series(edit input: scan.Scanner, edit seen: List<Element>) -> Circuit {
 }
 
 fn parse_branches(edit input: scan.Scanner, edit seen: List<Element>) -> Circuit {
+  proved require is_well_formed(seen)
+  claim is_well_formed(seen)
+
   input.expect_token("(")
   var branches: List<Circuit> = [parse_series(edit input, edit seen)]
   input.expect_token(",")
@@ -87,7 +107,15 @@ fn Element.own(self, parameters: [F64]) -> [F64] {
 }
 
 pub fn Model.values(self, parameters: [F64], w0: F64) -> List<Value> {
+  claim shows_bulk(result, size_at(parameters[@bulk]))
+
   @elements.flat_map(element => element.kind.values(element.name, element.own(parameters), w0))
+}
+
+// Says that the values include Rb, as this many ohms and as nothing else.
+pub spec fn shows_bulk(values: [Value], ohms: F64) -> Bool {
+  values.any(value => value.name == "Rb")
+    and values.all(value => value.name != "Rb" or (value.amount == ohms and value.unit == "ohm"))
 }
 
 // Trades the levels of two elements, and their shapes too if they're of one kind.

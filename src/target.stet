@@ -84,8 +84,10 @@ pub fn Target.random_start(self, model: Model, edit rng: random.Rng) -> List<F64
 
 // Returns each point's measured impedance less the model's, as a fraction of the measured |Z|.
 pub fn Target.leftovers(self, model: Model, parameters: [F64]) -> List<Complex> {
+  claim result.size == @points.size
+
   ohms = model.response(parameters, @ratios).ohms
-  List.filled_by(ohms.size, i => (@points[i].ohms - ohms[i]) * @weights[i])
+  List.filled_by(@points.size, i => (@points[i].ohms - ohms[i]) * @weights[i])
 }
 
 fn Target.weighted_parts(self, ohms: [Complex]) -> List<F64> {
