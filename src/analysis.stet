@@ -12,6 +12,37 @@ pub type Obstacle = mostly_unphysical | too_few_frequencies(needed: Size)
 pub fn analyze(sweep: Sweep, models: [Model], cell: Cell, limits: Limits) -> Analysis {
   require not models.is_empty()
 
+  // A sweep is fitted unless it's unfit, and then the reason that's given is true.
+  claim match result {
+    :not_fitted(:mostly_unphysical) => is_mostly_unphysical(sweep)
+    :not_fitted(:too_few_frequencies(needed)) => frequency_count(sweep) < needed
+      and models.any(model => needed == model.parameter_count() + 1)
+      and models.all(model => needed > model.parameter_count())
+    :fitted(_, _) => not is_mostly_unphysical(sweep)
+      and models.all(model => frequency_count(sweep) > model.parameter_count())
+  }
+
+  // Every candidate is fitted, and the verdict weighs them all by the user's cell and limits.
+  claim if result is :fitted(fits, decided) {
+    fits.size == models.size
+      and (every i, fit in fits {
+        fit.is_of(models[i], sweep.used.size) and fit.is_consistent()
+      })
+      and identical(decided, verdict.decide(fits, cell, limits))
+  }
+
+  // A fit reaches the verdict as it was made, with any rival that was found.
+  claim if result is :fitted(fits, _) {
+    every fit in fits {
+      any Fit.of(_, _, _) returned made { identical(fit, made) }
+    }
+  }
+
+  // Each fit is to all of the used points, and to no others.
+  claim before Fit.of(_, target, tolerance) {
+    identical(target.points, sweep.used) and tolerance == limits.tolerance
+  }
+
   // If the imaginary part has the wrong sign, all that's left is a flat stretch of the sweep. A
   // model may fit that well, and take the electrodes' resistance for the electrolyte's.
   unphysical = sweep.left_out.count(entry => entry.reason is :inductive | :negative_real)
@@ -30,3 +61,15 @@ pub fn analyze(sweep: Sweep, models: [Model], cell: Cell, limits: Limits) -> Ana
 }
 
 pub fn Analysis.has_conductivity(self) -> Bool { self is :fitted(_, :determined(_, _)) }
+
+// The terms of the claims.
+
+pub spec fn is_mostly_unphysical(sweep: Sweep) -> Bool {
+  sweep.left_out.count(entry => entry.reason == :inductive)
+      + sweep.left_out.count(entry => entry.reason == :negative_real)
+    > sweep.used.size
+}
+
+pub spec fn frequency_count(sweep: Sweep) -> Int {
+  Set.of(sweep.used.map(point => point.hz.bits())).size
+}

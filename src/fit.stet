@@ -46,21 +46,37 @@ fn search(model: Model, target: Target) -> List<Solution> {
 }
 
 // Looks for a fit that the sweep can't tell from the best one, but whose Rb is different by the
-// tolerance or more, and returns that Rb.
+// tolerance or more, and returns that Rb's level.
 fn find_rival(
   model: Model,
   target: Target,
   solutions: [Solution],
   allowance: F64,
   tolerance: F64,
-) -> Amount? {
+) -> F64? {
+  // No fit is passed over that the search has already found, or that's found here.
+  claim if result is none {
+    every other in solutions {
+      if other.cost <= solutions[0].cost + allowance {
+        not ((other.parameters[model.bulk] - solutions[0].parameters[model.bulk]).abs()
+          > tolerance.log1p())
+      }
+    }
+  }
+
+  claim if result is none {
+    every Target.descend(_, _, _, _) returned held {
+      not (held.cost <= solutions[0].cost + allowance)
+    }
+  }
+
   best = solutions[0]
   level = best.parameters[model.bulk]
   margin = tolerance.log1p()
   ceiling = best.cost + allowance
   good = solutions.filter(solution => solution.cost <= ceiling)
   if good.first_where(other => (other.parameters[model.bulk] - level).abs() > margin) is some(far) {
-    return far.parameters[model.bulk].exp()
+    return far.parameters[model.bulk]
   }
 
   // The starts may all have ended in the same part of a flat valley. So hold Rb at each edge of the
@@ -69,7 +85,7 @@ fn find_rival(
   for edge in [level - margin, level + margin] {
     bounds[model.bulk] = Bounds { low: edge, high: edge }
     if good.any(start => target.descend(model, start.parameters, bounds).cost <= ceiling) {
-      return edge.exp()
+      return edge
     }
   }
 
@@ -81,10 +97,7 @@ pub fn Fit.of(model: Model, target: Target, tolerance: Amount) -> Fit {
   require target.points.size > model.parameter_count()
 
   claim result.is_of(model, target.points.size)
-
-  // The report agrees with itself: the verdict's Rb and misfit are those of what's printed.
-  claim shows_bulk(result.values, result.bulk_ohms)
-  claim result.misfit == root_mean_square(result.leftovers)
+  claim result.is_consistent()
 
   // The values and the leftovers are both those of the best fit that was found.
   claim any search(_, _) returned solutions {
@@ -92,6 +105,11 @@ pub fn Fit.of(model: Model, target: Target, tolerance: Amount) -> Fit {
       and any Target.leftovers(_, _, parameters) returned leftovers {
         identical(parameters, solutions[0].parameters) and identical(leftovers, result.leftovers)
       }
+  }
+
+  // A rival is always looked for, at the user's tolerance, and one that's found is reported.
+  claim any find_rival(_, _, _, _, asked) returned rival {
+    asked == tolerance and identical(result.rival_ohms, rival.map(level => size_at(level)))
   }
 
   solutions = search(model, target)
@@ -106,7 +124,8 @@ pub fn Fit.of(model: Model, target: Target, tolerance: Amount) -> Fit {
     bulk_ohms: size_at(best.parameters[model.bulk]),
     leftovers,
     misfit: (squares / F64(leftovers.size)).sqrt(),
-    rival_ohms: find_rival(model, target, solutions, allowance, tolerance),
+    rival_ohms: find_rival(model, target, solutions, allowance, tolerance)
+      .map(level => size_at(level)),
   }
 }
 
@@ -116,6 +135,9 @@ pub spec fn Fit.is_of(self, model: Model, point_count: Int) -> Bool {
     and @leftovers.size == point_count
 }
 
-pub spec fn root_mean_square(leftovers: [Complex]) -> F64 {
-  (leftovers.sum(z => z.re * z.re + z.im * z.im) / F64(leftovers.size)).sqrt()
+// The Rb and the misfit that the verdict goes by are those of the values and leftovers in the
+// report.
+pub spec fn Fit.is_consistent(self) -> Bool {
+  squares = @leftovers.sum(z => z.re * z.re + z.im * z.im)
+  shows_bulk(@values, @bulk_ohms) and @misfit == (squares / F64(@leftovers.size)).sqrt()
 }
