@@ -54,6 +54,15 @@ fn parse_model(text: Str) -> Model {
 }
 
 fn read_sweep(options: Options, limits: Limits) -> sweep.Sweep {
+  // All of the input is read, and filtered as the user asked.
+  claim before sweep.read(lines, filter) {
+    identical(filter.min_hz, options.min_hz)
+      and identical(filter.max_hz, options.max_hz)
+      and filter.skipped_lines == options.skip_lines
+      and filter.slack == limits.max_misfit
+      and any io.Reader.read_all(_) returned input { lines == input.utf8_lossy().lines() }
+  }
+
   bytes = io.reader_or_stdin(options.sweep.path()).read_all() catch e {
     fail BadInput { message: "{e}" }
   }
@@ -79,6 +88,26 @@ fn read_sweep(options: Options, limits: Limits) -> sweep.Sweep {
 
 // Returns the report and the exit code.
 fn run(options: Options) -> (Text, u8) {
+  // The report and the exit code are both of the one analysis.
+  claim analysis.analyze.calls.size <= 1
+  claim if succeeds {
+    any analysis.analyze(measured, _, _, limits) returned outcome {
+      result.0 == report.text(measured, outcome, limits)
+        and result.1 == if outcome is :fitted(_, :determined(_, _)) { 0 } else { 1 }
+    }
+  }
+
+  // That's of the user's own cell, limits and candidates, and of the sweep as it was read.
+  claim before analysis.analyze(measured, models, cell, limits) {
+    cell.gap_cm == options.gap_cm
+      and cell.area_cm2 == options.area_cm2
+      and limits.max_misfit == options.max_misfit / 100
+      and limits.tolerance == options.tolerance / 100
+      and models.size == options.models.size
+      and (every i, model in models { Model.parse(options.models[i]) returns model })
+      and any sweep.read(_, _) returned all_read { identical(measured, all_read) }
+  }
+
   cell = Cell { gap_cm: options.gap_cm, area_cm2: options.area_cm2 }
   limits = Limits { max_misfit: options.max_misfit / 100, tolerance: options.tolerance / 100 }
   models = options.models.map(text => parse_model(text))
@@ -89,6 +118,18 @@ fn run(options: Options) -> (Text, u8) {
 }
 
 fn main() -> u8 {
+  claim before run(options) {
+    any cli.read<Options>(_, _, _, _, _) returned given { identical(options, given) }
+  }
+
+  // Without a report, only --help gives the exit code of a conductivity.
+  claim run returned _ or cli.read failed _ or result == 2
+
+  // Unless output was lost, the whole report is printed, and its exit code is the program's.
+  claim every run(_) returned outcome {
+    result == 3 or (result == outcome.1 and io.printed() == outcome.0.bytes)
+  }
+
   options = cli.read<Options>("eisfit") catch e { return cli.report(e) }
   (text, code) = run(options) catch e { return io.report(bad_input, "eisfit: {e.message}") }
   io.with_stdout(add => add(text)) catch e {

@@ -7,6 +7,13 @@ import ./sweep { Point, Sweep }
 import ./verdict { Limits, Verdict }
 
 pub fn text(sweep: Sweep, analysis: Analysis, limits: Limits) -> Text {
+  // The first line gives the verdict's conductivity, or else says that it's withheld.
+  claim if analysis is :fitted(_, :determined(_, siemens_per_cm)) {
+    result.starts_with("Conductivity: {significant(siemens_per_cm * 1000)} mS/cm\n")
+  } else {
+    result.starts_with("Conductivity withheld: ")
+  }
+
   var sections: List<Text> = match analysis {
     :not_fitted(obstacle) => [withheld(explain(obstacle)), used_section(sweep.used)]
     :fitted(fits, verdict) => {
