@@ -64,6 +64,8 @@ fn only_column(names: [Text], wanted: [Str]) -> Size? {
 }
 
 fn Layout.of_header(header: Str) -> Layout {
+  claim if succeeds { result.matches(header) }
+
   separator: csv.Separator = if header.has('\t') { '\t' } else { ',' }
   cells = cells_of(header, separator) else fail HeaderError.unreadable
   names = cells.map(cell => cell.trim().lower_ascii())
@@ -78,6 +80,18 @@ fn Layout.of_header(header: Str) -> Layout {
 type Reading = complete(F64, Complex) | damaged(F64?, Reason)
 
 fn Layout.read(self, line: Str) -> Reading {
+  claim (result is :complete(_, _))
+    == [@frequency, @real, @imaginary].all(column => @number_at(line, column) is not none)
+
+  claim match result {
+    :complete(hz, ohms) => identical(@number_at(line, @frequency), hz)
+      and identical(@number_at(line, @real), ohms.re)
+      and @number_at(line, @imaginary) is some(im)
+      and identical(im * @imaginary_sign, ohms.im)
+    :damaged(hz, reason) =>
+      identical(@number_at(line, @frequency), hz) and reason is :bad_cells | :not_a_number
+  }
+
   cells = cells_of(line, @separator) else return :damaged(none, :bad_cells)
   if cells.size != @width { return :damaged(none, :bad_cells) }
 
@@ -107,6 +121,11 @@ fn Filter.judge(self, line: Int, reading: Reading) -> Use {
     :left_out(entry) => entry.line == line
   }
 
+  claim match result {
+    :used(point) => is_rightly_used(point, reading, self)
+    :left_out(entry) => is_rightly_left_out(entry, reading, self)
+  }
+
   is_skipped = @skipped_lines.has(line)
   match reading {
     :damaged(hz, reason) => :left_out(LeftOut { line, hz, reason })
@@ -116,10 +135,6 @@ fn Filter.judge(self, line: Int, reading: Reading) -> Use {
       none => :used(Point { line, hz, ohms })
     }
   }
-}
-
-spec fn times_listed(used: [Point], left_out: [LeftOut], line: Int) -> Int {
-  used.count(point => point.line == line) + left_out.count(entry => entry.line == line)
 }
 
 // The used points are returned from the highest frequency to the lowest.
@@ -142,6 +157,24 @@ pub fn read(lines: [Str], filter: Filter) -> Sweep {
     }
   }
 
+  // Each point holds its own line's numbers, and each reason is true of its own line.
+  claim if succeeds {
+    Layout.of_header(lines[result.header_line - 1]) returns layout
+      and (every point in result.used {
+        1 <= point.line <= lines.size
+          and is_rightly_used(point, layout.read(lines[point.line - 1]), filter)
+      })
+      and every entry in result.left_out {
+        1 <= entry.line <= lines.size
+          and is_rightly_left_out(entry, layout.read(lines[entry.line - 1]), filter)
+      }
+  }
+
+  // The noise is judged by comparing neighbors, so the order matters.
+  claim if succeeds {
+    every i in 1..result.used.size { result.used[i - 1].hz >= result.used[i].hz }
+  }
+
   header = lines.find_where(line => not line.is_blank() and not line.starts_with("#"))
     else fail HeaderError.no_header
   layout = Layout.of_header(lines[header])
@@ -162,4 +195,55 @@ pub fn read(lines: [Str], filter: Filter) -> Sweep {
 
   used.sort_by(point => -point.hz)
   Sweep { header_line: header + 1, used, left_out }
+}
+
+// The terms of the claims.
+
+spec fn times_listed(used: [Point], left_out: [LeftOut], line: Int) -> Int {
+  used.count(point => point.line == line) + left_out.count(entry => entry.line == line)
+}
+
+spec fn Layout.matches(self, header: Str) -> Bool {
+  cells = cells_of(header, @separator) else return false
+  names = cells.map(cell => cell.trim().lower_ascii())
+  names.size == @width
+    and names.get(@frequency) == "frequency_hz"
+    and names.get(@real) == "real_ohm"
+    and ((names.get(@imaginary) == "imag_ohm" and @imaginary_sign == 1)
+      or (names.get(@imaginary) == "minus_imag_ohm" and @imaginary_sign == -1))
+}
+
+spec fn Layout.number_at(self, line: Str, column: Int) -> F64? {
+  cells = try cells_of(line, @separator)
+  if cells.size != @width { return none }
+  (try cells.get(column)).trim().to_float()
+}
+
+spec fn applies(reason: Reason, line: Int, hz: F64, ohms: Complex, filter: Filter) -> Bool {
+  size = ohms.re.hypot(ohms.im)
+  match reason {
+    :skipped => filter.skipped_lines.has(line)
+    :bad_cells | :not_a_number => false
+    :bad_frequency => not (1e-30 <= hz <= 1e30)
+    :bad_impedance => not (1e-30 <= size <= 1e30)
+    :below_window => filter.min_hz is some(lowest) and hz < lowest
+    :above_window => filter.max_hz is some(highest) and hz > highest
+    :inductive => ohms.im > filter.slack * size
+    :negative_real => -ohms.re > filter.slack * size
+  }
+}
+
+spec fn is_rightly_used(point: Point, reading: Reading, filter: Filter) -> Bool {
+  reading is :complete(hz, ohms)
+    and identical(F64(point.hz), hz)
+    and identical(point.ohms, ohms)
+    and every reason: Reason { not applies(reason, point.line, hz, ohms, filter) }
+}
+
+spec fn is_rightly_left_out(entry: LeftOut, reading: Reading, filter: Filter) -> Bool {
+  match reading {
+    :damaged(hz, reason) => identical(entry.hz, hz) and entry.reason == reason
+    :complete(hz, ohms) =>
+      identical(entry.hz, hz) and applies(entry.reason, entry.line, hz, ohms, filter)
+  }
 }
