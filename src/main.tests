@@ -87,6 +87,55 @@ test "every line is listed, even when there are too few to fit" with scenarios {
   })
 }
 
+// Each kind of line, as it follows its frequency, and the words that the report gives it.
+table Line    | rest: Str    | reason: Str {
+  plain       | ",50,0"      | ""
+  capacitive  | ", 50 ,-0.5" | ""
+  short       | ",50"        | "its cells don't match the header's"
+  stray_quote | ",\"50,0"    | "its cells don't match the header's"
+  overload    | ",50,OVLD"   | "a value is missing or isn't a number"
+  zero        | ",0,0"       | "the impedance is zero or out of range"
+  inductive   | ",50,9"      | "inductive, which no resistive or capacitive element is"
+  negative    | ",-50,-9"    | "a negative real part, which no passive cell has"
+}
+
+// There are few frequencies, so that lines often share one.
+type Hertz = Int where 1 <= it <= 6
+type Lines = List<(Hertz, Line)?> where it.size <= 20
+
+// Returns the rows that start with a line's number, in order of that, and without their padding.
+fn numbered_rows(report: Str) -> List<Text> {
+  report.lines()
+    .map(row => row.words().list())
+    .filter(words => words.first()?.to_int() is not none)
+    .sorted_by(words => words[0].to_int() else panic("it starts with a number"))
+    .map(words => words.filter(word => not word.ends_with("%")).join(" "))
+}
+
+test "the report has each measured line once, with its own frequency and reason" (lines: Lines)
+    with scenarios {
+  line_end = each("\n", "\r\n")
+  var input = "# cell 7{line_end}frequency_hz,real_ohm,imag_ohm", expected = List<Text>()
+  for i, line in lines {
+    input.add(line_end)
+    (hz, kind) = line else continue
+    input.add("{hz}{kind.rest}")
+    shown_hz = if kind is :short | :stray_quote { "?" } else { "{hz}" }
+    expected.push("{i + 3} {shown_hz} {kind.reason}".trim())
+  }
+
+  with_tool(() => {
+    outcome = run_command("- {cell} -m Rb", input: input)
+    expect numbered_rows(outcome.stdout) == expected
+
+    usable = lines.filter_map(line => line).filter(((_, kind)) => kind.reason == "")
+    unphysical = lines.count(line => line is some((_, :inductive | :negative)))
+    is_fit = Set.of(usable.map(((hz, _)) => hz)).size >= 2 and unphysical <= usable.size
+    expect outcome.exit_code == if is_fit { 0 } else { 1 }
+    expect outcome.stdout.contains("mS/cm") == is_fit
+  })
+}
+
 test "measuring one frequency again doesn't make it two" with scenarios {
   with_tool(() => {
     points = List.filled(each(0, 20), Point { line: 2, hz: 100, ohms: resistor(50) })

@@ -3,7 +3,7 @@ import unicode
 import ./analysis { Analysis, Obstacle }
 import ./fit { Fit }
 import ./numbers { percent, significant }
-import ./sweep { Point, Sweep }
+import ./sweep { LeftOut, Point, Sweep }
 import ./verdict { Limits, Verdict }
 
 pub fn text(sweep: Sweep, analysis: Analysis, limits: Limits) -> Text {
@@ -14,7 +14,21 @@ pub fn text(sweep: Sweep, analysis: Analysis, limits: Limits) -> Text {
     result.starts_with("Conductivity withheld: ")
   }
 
-  var sections: List<Text> = match analysis {
+  // One table has a row for each used point, and another a row for each line that's left out.
+  claim any indented_table(rows, _) returned printed {
+    lists_used(rows, sweep.used)
+      and any sweep_section(_) returned rest { result.ends_with(printed + "\n" + rest) }
+  }
+
+  claim sweep.left_out.is_empty() or any indented_table(rows, _) returned printed {
+    lists_left_out(rows, sweep.left_out) and result.ends_with(printed)
+  }
+
+  // The values and the leftovers that are shown are those of the model that the verdict is for.
+  claim before values_section(_, fit) { is_featured(fit, analysis) }
+  claim before leftovers_section(fit, _) { is_featured(fit, analysis) }
+
+  sections: List<Text> = match analysis {
     :not_fitted(obstacle) => [withheld(explain(obstacle)), used_section(sweep.used)]
     :fitted(fits, verdict) => {
       (title, shown) = featured(verdict)
@@ -27,8 +41,9 @@ pub fn text(sweep: Sweep, analysis: Analysis, limits: Limits) -> Text {
     }
   }
 
-  sections.push(sweep_section(sweep))
-  sections.join("\n")
+  body = sections.join("\n")
+  prove body.ends_with(sections[sections.size - 1])
+  body + "\n" + sweep_section(sweep)
 }
 
 fn withheld(reason: Str) -> Text { "Conductivity withheld: {reason}.\n" }
@@ -97,8 +112,14 @@ fn values_section(title: Str, fit: Fit) -> Text {
 }
 
 fn leftovers_section(fit: Fit, points: [Point]) -> Text {
+  claim any indented_table(rows, _) returned printed {
+    lists_used(rows, points) and lists_leftovers(rows, fit) and result.ends_with(printed)
+  }
+
   var rows: List<List<Text>> = [["line", "Hz", "real", "imaginary"]]
   for i, point in points {
+    invariant lists_used(rows, points[..i]) and lists_leftovers(rows, fit)
+
     leftover = fit.leftovers[i]
     rows.push(["{point.line}", "{point.hz}", percent(leftover.re), percent(leftover.im)])
   }
@@ -111,20 +132,63 @@ fn leftovers_section(fit: Fit, points: [Point]) -> Text {
 
 // Stands in for the leftovers when nothing was fitted, so that every frequency is still listed.
 fn used_section(points: [Point]) -> Text {
+  claim any indented_table(rows, _) returned printed {
+    lists_used(rows, points) and result.ends_with(printed)
+  }
+
   var rows: List<List<Text>> = [["line", "Hz"]]
-  for point in points { rows.push(["{point.line}", "{point.hz}"]) }
+  rows.append(points.map(point => ["{point.line}", "{point.hz}"]))
   "Usable frequencies:\n" + indented_table(rows, [:right, :right])
 }
 
 fn sweep_section(sweep: Sweep) -> Text {
+  claim sweep.left_out.is_empty() or any indented_table(rows, _) returned printed {
+    lists_left_out(rows, sweep.left_out) and result.ends_with(printed)
+  }
+
   summary = "Frequencies: {sweep.used.size} used, {sweep.left_out.size} left out\n"
   if sweep.left_out.is_empty() { return summary }
 
   var rows: List<List<Text>> = [["line", "Hz", "reason"]]
-  for entry in sweep.left_out {
+  for i, entry in sweep.left_out {
+    invariant lists_left_out(rows, sweep.left_out[..i])
+
     hz = if entry.hz is some(known) { "{known}" } else { "?" }
     rows.push(["{entry.line}", hz, entry.reason.message])
   }
 
   summary + indented_table(rows, [:right, :right])
+}
+
+// The terms of the claims. A table's first row is its heading.
+
+spec fn is_featured(fit: Fit, analysis: Analysis) -> Bool {
+  :fitted(fits, verdict) = analysis else return false
+  match verdict {
+    :determined(i, _) | :none_adequate(i) | :disputed(i, _, _) | :ambiguous(i, _, _) => {
+      i < fits.size and identical(fit, fits[i])
+    }
+  }
+}
+
+spec fn lists_used(rows: [List<Text>], points: [Point]) -> Bool {
+  rows.size == points.size + 1 and every i, point in points {
+    rows[i + 1].get(0) == "{point.line}" and rows[i + 1].get(1) == "{point.hz}"
+  }
+}
+
+spec fn lists_leftovers(rows: [List<Text>], fit: Fit) -> Bool {
+  every i in 1..rows.size {
+    fit.leftovers.get(i - 1) is some(leftover)
+      and rows[i].get(2) == percent(leftover.re)
+      and rows[i].get(3) == percent(leftover.im)
+  }
+}
+
+spec fn lists_left_out(rows: [List<Text>], entries: [LeftOut]) -> Bool {
+  rows.size == entries.size + 1 and every i, entry in entries {
+    rows[i + 1].get(0) == "{entry.line}"
+      and (if entry.hz is some(hz) { rows[i + 1].get(1) == "{hz}" })
+      and rows[i + 1].get(2) == entry.reason.message
+  }
 }
