@@ -1,6 +1,7 @@
 // These tests run the real main on a simulated machine, with the real C library.
 import server/scenarios { CommandResult, run_command }
 import ./cells { Scan, capacitor, parallel, resistor }
+import ./complex { Complex }
 import ./sweep { Point }
 
 // 50 ohms in series with 10 microfarads, rounded, and with a few bad lines.
@@ -17,6 +18,9 @@ const rough = """
 
 const cell = "--gap-cm 0.5 --area-cm2 2"
 
+const check_signs =
+  "Conductivity withheld: most of the sweep is inductive or negative, so check its signs."
+
 fn with_tool(scene: fn()) {
   scenarios.run(main, autostart: false, files: [("rough.csv", rough)], scene)
 }
@@ -25,6 +29,11 @@ fn with_tool(scene: fn()) {
 fn headline(points: [Point], options: Str) -> (Int, Text) {
   outcome = run_command("- {cell} {options}", input: cells.as_csv(points))
   (outcome.exit_code, outcome.stdout.cut('\n').0)
+}
+
+// Measures the readings at 1 Hz, 2 Hz and so on.
+fn at_each_hertz(readings: [Complex]) -> List<Point> {
+  List.filled_by(readings.size, i => Point { line: i + 2, hz: F64(i + 1), ohms: readings[i] })
 }
 
 fn refusal(message: Str) -> CommandResult {
@@ -150,11 +159,33 @@ test "the flat end of a sweep with the wrong sign isn't taken for the electrolyt
       resistor(20) + parallel(resistor(150), capacitor(-1e-5, w))
     })
 
-    expect headline(points, "-m Rb")
-      == (
-        1,
-        "Conductivity withheld: most of the sweep is inductive or negative, so check its signs.",
-      )
+    expect headline(points, "-m Rb") == (1, check_signs)
+  })
+}
+
+test "a sweep may have as many unphysical readings as usable ones, and no more" with scenarios {
+  with_tool(() => {
+    // Readings that are left out for another reason count on neither side.
+    unusable = List.filled(each(0, 5), resistor(0))
+    negative_count = each(0..=3)
+    readings = List.filled(3, resistor(50))
+      + List.filled(negative_count, resistor(-50))
+      + List.filled(3 - negative_count, Complex { re: 50, im: 9 })
+      + unusable
+    expect headline(at_each_hertz(readings), "-m Rb") == (0, "Conductivity: 5.000 mS/cm")
+
+    one_more = each(resistor(-50), Complex { re: 50, im: 9 })
+    expect headline(at_each_hertz(readings + [one_more]), "-m Rb") == (1, check_signs)
+  })
+}
+
+test "one more frequency than the largest model has parameters is just enough" with scenarios {
+  with_tool(() => {
+    models = each("-m Rb -m 'p(Rb,C)'", "-m 'p(Rb,C)' -m Rb")
+    expect headline(at_each_hertz(List.filled(3, resistor(50))), models)
+      == (0, "Conductivity: 5.000 mS/cm")
+    expect headline(at_each_hertz(List.filled(2, resistor(50))), models)
+      == (1, "Conductivity withheld: these models need at least 3 different usable frequencies.")
   })
 }
 
