@@ -1,0 +1,54 @@
+import ./complex { Complex }
+import ./verdict { Cell }
+
+const cell = Cell { gap_cm: 1, area_cm2: 1 }
+const limits = Limits { max_misfit: 0.02, tolerance: 0.05 }
+
+const one_point = Sweep {
+  header_line: 1,
+  used: [Point { line: 2, hz: 10, ohms: Complex { re: 50, im: 0 } }],
+  left_out: [],
+}
+
+fn fit_with(name: Str, parameter_count: Size, misfit: F64, bulk_ohms: F64) -> Fit {
+  leftovers: List<Complex> = [Complex { re: misfit, im: 0 }]
+  Fit { name, parameter_count, values: [], bulk_ohms, leftovers, misfit, rival_ohms: none }
+}
+
+fn report_on(fits: [Fit]) -> Text {
+  text(one_point, :fitted(fits, verdict.decide(fits, cell, limits)), limits)
+}
+
+test "a dispute names the two models that disagree, even if neither was chosen" {
+  report = report_on([
+    fit_with("poor", 1, 0.5, 500),
+    fit_with("high", 3, 0.01, 52),
+    fit_with("simple", 2, 0.015, 50),
+    fit_with("low", 4, 0.01, 48),
+  ])
+
+  expect report.starts_with("Conductivity withheld: low and high are both adequate, but disagree")
+  expect report.contains("\nSimplest adequate model: simple\n")
+  expect not report.contains("mS/cm") and not report.contains("20.00")
+}
+
+test "a rival is blamed on its own model, beside that model's Rb" {
+  report = report_on([
+    Fit { ..fit_with("poor", 1, 0.5, 500), rival_ohms: 400 },
+    fit_with("simple", 2, 0.015, 50),
+    Fit { ..fit_with("loose", 3, 0.01, 51), rival_ohms: 30 },
+  ])
+
+  expect report.lines()[0]
+    == "Conductivity withheld: the sweep doesn't determine Rb, "
+      + "as loose fits about as well with 30.00 ohm as with 51.00."
+  expect report.contains("\nSimplest adequate model: simple\n")
+  expect not report.contains("mS/cm") and not report.contains("20.00")
+}
+
+test "with no adequate model, the closest is shown, and marked as not adequate" {
+  report = report_on([fit_with("far", 1, 0.5, 500), fit_with("near", 2, 0.03, 50)])
+  expect report.contains("\nClosest model, which isn't adequate: near\n")
+  expect report.contains("at worst 3.00% on line 2")
+  expect not report.contains("mS/cm") and not report.contains("20.00")
+}
