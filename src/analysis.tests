@@ -1,5 +1,5 @@
 // These tests simulate cells whose conductivity is known, and look only at the final answer.
-import ./cells { Scan, capacitor, cpe, parallel, resistor }
+import ./cells { Scan, capacitor, cpe, finite_diffusion, parallel, resistor }
 import ./complex { Complex }
 import ./sweep { Point }
 
@@ -35,6 +35,8 @@ table Chemistry | circuit: Str {
   geometric     | "p(Rb,C)-CPE"
   randles       | "Rb-p(R1-W,CPE)"
   two_arcs      | "Rb-p(R1,CPE1)-p(R2,C2)"
+  thin_layer    | "p(R1-Ws,C)-Rb"
+  insertion     | "Wo-p(R1,C)-Rb"
 }
 
 fn Chemistry.ohms(self, w: F64) -> Complex {
@@ -44,6 +46,11 @@ fn Chemistry.ohms(self, w: F64) -> Complex {
     :two_arcs => resistor(20)
       + parallel(resistor(15), cpe(1e-5, 0.85, w))
       + parallel(resistor(80), capacitor(1e-3, w))
+    :thin_layer => resistor(20)
+      + parallel(resistor(60) + finite_diffusion(:absorbing, 90, 0.3, w), capacitor(2e-6, w))
+    :insertion => resistor(20)
+      + parallel(resistor(60), capacitor(2e-6, w))
+      + finite_diffusion(:blocking, 90, 0.3, w)
   }
 }
 

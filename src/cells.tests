@@ -13,6 +13,16 @@ pub fn cpe(q: F64, n: F64, w: F64) -> Complex {
 
 pub fn capacitor(farads: F64, w: F64) -> Complex { Complex { re: 0, im: -1 / (w * farads) } }
 
+pub type Boundary = absorbing | blocking
+
+// Both parts are divided by cosh, which overflows at high frequencies.
+pub fn finite_diffusion(boundary: Boundary, ohms: F64, seconds: F64, w: F64) -> Complex {
+  u = (2 * w * seconds).sqrt()
+  ripple = (if boundary is :absorbing { 1.0 } else { -1.0 }) / u.cosh()
+  Complex { re: u.tanh() + ripple * u.sin(), im: ripple * u.sin() - u.tanh() } * ohms
+    / (u * (1 + ripple * u.cos()))
+}
+
 pub fn parallel(a: Complex, b: Complex) -> Complex { a * b * (a + b).reciprocal() }
 
 // 50 ohms of liquid between electrodes that pass no direct current.

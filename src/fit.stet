@@ -34,11 +34,13 @@ fn search(model: Model, target: Target) -> List<Solution> {
 
   solutions.sort_by(solution => solution.cost)
 
-  // Which arc is the electrolyte's is too important to leave to chance.
-  for start in model.exchanges(solutions[0].parameters) {
+  // Which arc is the electrolyte's is too important to leave to chance. And a random start's time
+  // constants are all inside the sweep, from where one that's beyond it may not be reached.
+  best = copy solutions[0].parameters
+  for start in model.exchanges(best) + target.slow_diffusions(model, best) {
     solution = target.descend(model, start, bounds)
 
-    // An exchange can put an element so far out of scale that the cost overflows.
+    // Either change can put an element so far out of scale that the cost overflows.
     if solution.cost.is_finite() { solutions.push(solution) }
   }
 

@@ -1,5 +1,5 @@
 import math { tau }
-import ./cells { Scan, capacitor, parallel, resistor }
+import ./cells { Boundary, Scan, capacitor, finite_diffusion, parallel, resistor }
 import ./sweep { Point }
 
 fn fitted(model: Str, points: [Point]) -> Fit {
@@ -43,6 +43,39 @@ test "the leftovers and the misfit follow from the values, by the textbook formu
   }
 
   expect fit.misfit.is_near((squares / 51).sqrt(), 1e-12)
+}
+
+// The values are those of Rb, R1, C and the diffusion's resistance and time constant.
+fn diffusion_cell(boundary: Boundary, values: [F64], w: F64) -> Complex {
+  resistor(values[0])
+    + parallel(resistor(values[1]), capacitor(values[2], w))
+    + finite_diffusion(boundary, values[3], values[4], w)
+}
+
+fn diffusion_model(boundary: Boundary) -> Str {
+  if boundary is :absorbing { "Rb-p(R1,C)-Ws" } else { "Rb-p(R1,C)-Wo" }
+}
+
+test "an exact sweep gives back the values of finite diffusion, to either boundary" {
+  boundary = each(Boundary.all)
+  values = [20, 150, 1e-6, 80, each(0.01, 2.0)]
+  points = Scan { decades: 7 }.measure(w => diffusion_cell(boundary, values, w))
+  fit = fitted(diffusion_model(boundary), points)
+  expect fit.has_values(values, 1e-6) and fit.misfit < 1e-8 and fit.rival_ohms is none
+}
+
+// For each of these, every random start ended in another valley, with a misfit of up to 1%.
+test "diffusion that's as slow as the sweep's low end, or slower, is still found" {
+  (boundary, top_hz, values) = each(
+    (Boundary.blocking, 2.8e5, [8.06, 329, 2.46e-5, 105, 0.0908]),
+    (Boundary.blocking, 4.04e5, [9.2, 417, 8.34e-5, 21.7, 0.692]),
+    (Boundary.absorbing, 6.09e5, [145, 350, 9.52e-5, 31.5, 0.0974]),
+    (Boundary.absorbing, 5.29e5, [12.7, 390, 6.64e-5, 16.3, 0.006]),
+  )
+
+  points = Scan { top_hz, decades: 4 }.measure(w => diffusion_cell(boundary, values, w))
+  fit = fitted(diffusion_model(boundary), points)
+  expect fit.misfit < 1e-8 and fit.bulk_ohms.is_near(values[0], 1e-4)
 }
 
 test "the size of the cell doesn't matter" {

@@ -19,6 +19,10 @@ pub type Target {
 // factor of about a million, where an element acts as a short or an open circuit.
 const reach = 14.0
 
+// Values of w * time constant: where finite diffusion meets its boundary, and where it's still
+// within about 2% of semi-infinite.
+const diffusion_ends = [1.0, 10.0]
+
 pub fn Target.new(points: [Point]) -> Target {
   require not points.is_empty()
 
@@ -80,6 +84,26 @@ pub fn Target.random_start(self, model: Model, edit rng: random.Rng) -> List<F64
   }
 
   start
+}
+
+// Returns the parameters with each finite diffusion element changed in turn, so that its boundary
+// shows only at the lowest frequencies. Its impedance at high frequencies stays the same.
+pub fn Target.slow_diffusions(self, model: Model, parameters: [F64]) -> List<List<F64>> {
+  lowest = extent(@ratios).low
+  var variants = List<List<F64>>()
+  for element in model.elements {
+    if element.kind is not :short_warburg | :open_warburg { continue }
+
+    for end in diffusion_ends {
+      shape = (end / lowest).ln()
+      var variant = copy parameters
+      variant[element.first] += (shape - parameters[element.first + 1]) / 2
+      variant[element.first + 1] = shape
+      variants.push(variant)
+    }
+  }
+
+  variants
 }
 
 // Returns each point's measured impedance less the model's, as a fraction of the measured |Z|.
