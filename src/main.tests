@@ -140,8 +140,24 @@ test "the report has each measured line once, with its own frequency and reason"
     usable = lines.filter_map(line => line).filter(((_, kind)) => kind.reason == "")
     unphysical = lines.count(line => line is some((_, :inductive | :negative)))
     is_fit = Set.of(usable.map(((hz, _)) => hz)).size >= 2 and unphysical <= usable.size
-    expect outcome.exit_code == if is_fit { 0 } else { 1 }
-    expect outcome.stdout.contains("mS/cm") == is_fit
+    expect outcome.stdout.contains("Leftover errors") == is_fit
+
+    // A few readings that the model is 1% away from may leave Rb open, as in the next test.
+    is_open = usable.any(((_, kind)) => kind is :capacitive)
+      and outcome.stdout.starts_with("Conductivity withheld: the sweep doesn't determine Rb")
+    expect outcome.exit_code == if is_fit and not is_open { 0 } else { 1 }
+    expect outcome.stdout.contains("mS/cm") == (outcome.exit_code == 0)
+  })
+}
+
+test "two readings that are both 1% from the model don't pin down Rb" with scenarios {
+  with_tool(() => {
+    expect headline(at_each_hertz(List.filled(2, Complex { re: 50, im: -0.5 })), "-m Rb")
+      == (
+        1,
+        "Conductivity withheld: the sweep doesn't determine Rb, "
+          + "as Rb fits about as well with 47.62 ohm as with 50.00.",
+      )
   })
 }
 
