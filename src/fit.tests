@@ -106,6 +106,12 @@ test "a sweep that a negative resistance would fit best gets one near zero" {
   expect 0 <= fitted("Rb-CPE", points).bulk_ohms < 1e-3
 }
 
+test "an exponent stays from 0 to 1, though the sweep would be fitted better beyond" {
+  (exponent, nearest) = each((1.2, 1.0), (-0.2, 0.0))
+  fit = fitted("CPE-Rb", Scan {}.measure(w => resistor(50) + cells.cpe(2e-5, exponent, w)))
+  expect fit.values[1].name == "CPE.n" and fit.values[1].amount == nearest
+}
+
 test "a sweep that reaches the resistive plateau has no rival fit" {
   noise = each(0.0, 0.01)
   expect fitted("Rb-CPE", Scan { noise }.measure(w => cells.blocking(w))).rival_ohms is none
@@ -118,6 +124,31 @@ test "a sweep that stops short of it fits well, but has a rival" {
   points = Scan { top_hz: 1, decades: 2, noise: each(0.0, 0.005) }.measure(w => cells.blocking(w))
   fit = fitted("Rb-CPE", points)
   expect fit.misfit < 0.01 and fit.rival_ohms is not none
+}
+
+// Two readings of 50 ohms, with errors of this fraction that are imaginary and opposite. Moving Rb
+// by a fraction d adds 2 d^2 to the squares, and the allowance is t^2 * 2 error^2 / 3, where t is
+// about 5.8. So Rb is open to 3.35 times the error.
+fn with_errors(error: F64) -> List<Point> {
+  [
+    Point { line: 2, hz: 10, ohms: Complex { re: 50, im: -50 * error } },
+    Point { line: 3, hz: 1, ohms: Complex { re: 50, im: 50 * error } },
+  ]
+}
+
+test "Rb has a rival just when its 99% confidence interval reaches the tolerance" {
+  // The tolerance is 4.76% of Rb going down, and 4.76 / 3.35 is 1.42.
+  expect fitted("Rb", with_errors(0.0139)).rival_ohms is none
+  expect fitted("Rb", with_errors(0.0145)).rival_ohms is some(rival)
+    and rival.is_near(50 / 1.05, 1e-6)
+}
+
+test "a rival is looked for above Rb as well as below" {
+  // With Rb held any higher, the parallel resistor can make up for it, but not with Rb lower.
+  (model, target) = (Model.parse("p(Rb,R1)"), Target.new(with_errors(0)))
+  best = Solution { parameters: [F64(50).ln(), F64(1e5).ln()], cost: 0 }
+  expect find_rival(model, target, [best], 1e-6, 0.05) is some(level)
+    and level.exp().is_near(52.5, 1e-9)
 }
 
 test "a model with another resistance that can stand in for Rb has a rival" {

@@ -37,6 +37,7 @@ test "Rb is exchanged with each other resistor, alone and with its arc" {
   expect Model.parse("p(Rb,CPE)-p(R1,CPE1)").exchanges([1, 2, 3, 4, 5, 6])
     == [[4, 2, 3, 1, 5, 6], [4, 5, 6, 1, 2, 3]]
   expect Model.parse("p(Rb,C)-p(R1,CPE1)").exchanges([1, 2, 3, 4, 5])[1] == [3, 4, 1, 2, 5]
+  expect Model.parse("p(C1,R1)-p(C,Rb)").exchanges([1, 2, 3, 4]) == [[1, 4, 3, 2], [3, 4, 1, 2]]
   expect Model.parse("p(Rb,C)-CPE").exchanges([1, 2, 3, 4]).is_empty()
 }
 

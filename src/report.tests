@@ -52,3 +52,9 @@ test "with no adequate model, the closest is shown, and marked as not adequate" 
   expect report.contains("at worst 3.00% on line 2")
   expect not report.contains("mS/cm") and not report.contains("20.00")
 }
+
+test "each model's row has its own Rb, and is marked adequate up to the limit itself" {
+  report = report_on([fit_with("over", 1, 0.0201, 500), fit_with("at", 2, 0.02, 50)])
+  expect report.lines()[4..6].map(row => row.words().list().join(" "))
+    == ["over 1 2.01% no 500.0", "at 2 2.00% yes 50.00"]
+}
