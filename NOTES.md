@@ -1,6 +1,12 @@
 # Notes
 
 ## Open questions about the spec
+- **Should a sweep with many inductive readings be refused, even if they aren't most of it?** Here
+  it isn't, since leads are inductive at high frequencies. But a wrong sign looks much the same.
+  Take 20 ohm in series with 150 ohm and 0.1 µF in parallel, from 100 kHz to 0.1 Hz, with the sign
+  wrong. 27 readings are left out and 34 used, and `-m Rb` alone gives a conductivity from 170 ohm,
+  which breaks rule 3. Adding `Rb-CPE` or `Rb-p(R1,C1)` withholds it. To tell the two apart takes a
+  new rule, such as that no inductive reading's real part is far below Rb.
 - **What makes a model adequate?** The spec doesn't say. Here its root-mean-square error, with each
   point's error taken relative to the measured |Z|, is at most `--max-misfit`.
 - **Which models are "equally adequate"?** Here all the adequate ones are, however many parameters

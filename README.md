@@ -64,19 +64,56 @@ share a name, as in `Rb-p(R1,C1)-p(R2-W,C2)`. Every model has one `Rb`.
 The answer is only as good as the candidates, and the cell is taken to be two parallel plates. Only
 Rb is checked for being determined, so the other fitted values may not be.
 
+Check the header's sign if many readings are left out as inductive. With the wrong sign, a flat low
+end that's most of the sweep is still used, and `-m Rb` alone takes all of it for the electrolyte.
+
 ## What's proved, and what's only tested
-**Proved,** for any fits that the search comes up with:
-- A conductivity is given exactly when some model is adequate, no two adequate models disagree
-  beyond the tolerance, and no rival Rb was found for any of them.
-- It's gap / (area × Rb), for an adequate model with the fewest parameters.
+The proofs hold for any fits that the search comes up with. They don't say that it finds good ones,
+or that a run ends with a report and not an error. Those are tested, on simulated cells and on no
+real measurements.
 
-It's also proved that reading a sweep puts each nonblank line after the header among either the used
-or the left out, exactly once.
+**Reading the sweep**
+- Proved: each nonblank line after the header is either used or left out, exactly once. A used
+  point holds its own line's numbers, from the columns that the header names and with its sign. A
+  line is left out exactly when it's damaged or some other reason applies, and that reason is true
+  of it.
+- Only tested: splitting the text into lines and cells, reading a number, and which of the two
+  reasons a damaged line gets.
 
-**Checked on every run:** no fitted value is negative. The fit works with the logarithms of
-resistances, so the check should never fire.
+**Fitting**
+- Proved: every candidate's fit is given all of the used points and no others, unless the sweep is
+  unfit. Then there are no fits and no conductivity, and the reason is true.
+- Proved: a fit's values and leftover errors both come from the best solution that the search
+  returned. The Rb that the verdict goes by is the `Rb` among those values, and the misfit is the
+  root mean square of those leftovers.
+- Proved: no fitted resistance is negative.
+- Proved: a rival Rb is looked for in every fit, at your tolerance, and if the search comes upon one
+  that fits about as well, the verdict is told.
+- Checked on every call: each fitted value is a number, and those that aren't resistances aren't
+  negative either. The program stops if that fails.
+- Only tested: the circuit that a model's text stands for, the elements' formulas and the C calls,
+  and so that the values do give those leftovers. Also finding the best fit, finding a rival, and
+  how much worse still counts as "about as well".
 
-**Only tested:** the elements' formulas and the C calls, finding the best fit and its misfit, finding
-a rival Rb, reading the numbers, choosing each reason for leaving a line out, refusing an unfit
-sweep, and the printed report. The search uses eight starts for each parameter, and can miss the
-best fit of a large model. The tests use simulated cells, and no real measurements.
+**The verdict**
+- Proved: once the sweep is fitted, a conductivity is given exactly when some model is adequate, no
+  two adequate models disagree beyond the tolerance, and no rival Rb was found for any of them.
+- Proved: it's gap / (area × Rb), for the adequate model with the fewest parameters. A tie goes to
+  the closer fit, and then to the earlier.
+- Proved: a verdict that withholds it picks out the models to blame: two different adequate ones
+  that disagree, or an adequate one with its rival Rb, or the closest if none is adequate.
+
+**The report**
+- Proved: the cell, limits, candidates and filters in the options are the ones that are used, on all
+  of the input. The first line gives the verdict's conductivity, or else says that it's withheld.
+  Unless output is lost, the whole report is printed, with exit code 0 or 1 to match.
+- Proved: one table has a row for each used point, and another a row for each line that's left out,
+  with its reason. The leftovers that are shown are those of the verdict's model, point by point.
+- Only tested: parsing the options, laying rows out as text, rounding, that a fit's sections are all
+  there, the tables of models and of values, and the wording and names of a reason to withhold.
+
+The search makes eight random starts for each parameter, and then a few from its best fit, with Rb
+and another resistor exchanged or with a `Ws` or `Wo` made slow. It can still miss the best fit, as
+it did for 4 of 16,000 simulated sweeps with `Ws` or `Wo`. And 99% confidence isn't certainty: two
+others of those sweeps got a conductivity that was off by more than the tolerance, one by about a
+sixth, where an arc lay above the highest frequency.
