@@ -181,6 +181,7 @@ pub fn read(lines: [Str], filter: Filter) -> Sweep {
 
   var used = List<Point>(), left_out = List<LeftOut>()
   for index in header + 1..lines.size {
+    // Each line so far is listed once, and no later one is listed yet.
     invariant every line: Int {
       times_listed(used, left_out, line)
         == if header + 1 < line <= index and not lines[line - 1].is_blank() { 1 } else { 0 }
