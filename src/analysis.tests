@@ -61,3 +61,20 @@ test "a full, noisy sweep gets its answer, beside models that are too simple" {
   reported = conductivity(points, ["Rb-CPE", chemistry.circuit, "Rb-p(R1,C1)"])
   expect reported is some(value) and is_right(value, 20)
 }
+
+test "diffusion that's too fast for the sweep isn't taken for the electrolyte" {
+  points = Scan { top_hz: 8e4, decades: 4, noise: 0.002, seed: 14 }.measure(w => {
+    resistor(200)
+      + parallel(resistor(90) + finite_diffusion(:blocking, 230, 8e-8, w), capacitor(1.4e-10, w))
+  })
+
+  expect conductivity(points, ["Rb-p(R1-Wo,C)"]) is none
+}
+
+test "an electrolyte whose own arc is above the sweep isn't given the electrodes' arc" {
+  points = Scan { top_hz: 1.2e5, decades: 4, noise: 0.003, seed: 1 }.measure(w => {
+    parallel(resistor(190), capacitor(6e-11, w)) + parallel(resistor(330), cpe(5.7e-8, 0.97, w))
+  })
+
+  if conductivity(points, ["p(Rb,C)-p(R1,CPE)"]) is some(value) { expect is_right(value, 190) }
+}
