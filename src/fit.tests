@@ -199,3 +199,49 @@ test "no readings make a value negative or the misfit undefined" (readings: Read
   fit = fitted(each("p(Rb,C)-CPE", "Rb-p(Ws,Wo,W)"), repeated)
   expect fit.misfit.is_finite() and fit.values.all(value => value.amount >= 0)
 }
+
+// Each corner is where that element's impedance is about Rb, in decades above the top of the sweep.
+// A resistor has none, and is given 0.
+table FastCell | circuit: Str        | corners: List<F64> {
+  insertion    | "Rb-p(R1-Wo,C)"     | [0, 0, 1, 1.5]
+  geometric    | "p(Rb,C)-p(R1,CPE)" | [0, 2.5, 0, -1]
+  thin_layer   | "Rb-CPE-Ws"         | [0, 0, 2]
+}
+
+// Draws parameters for a sweep that reaches two decades above w0.
+fn FastCell.draw(self, model: Model, edit rng: random.Rng) -> List<F64> {
+  var parameters = List<F64>()
+  for i, element in model.elements {
+    level = 4 + rng.float()
+    corner = F64(10).ln() * (2 + @corners[i] + rng.float() - 0.5)
+    exponent = 0.9 + rng.float() / 10
+    match element.kind {
+      :resistor => parameters.push(level)
+      :capacitor => parameters.push(level + corner)
+      :warburg => parameters.push(level + corner / 2)
+      :constant_phase => parameters.extend([level + corner * exponent, exponent])
+      :short_warburg | :open_warburg => parameters.extend([level, -corner])
+    }
+  }
+
+  parameters
+}
+
+test "if a cell's own values fit about as well, their Rb is the one found or there's a rival" {
+  set_time_limit(120s)
+  (kind, draw) = (each(FastCell.all), u64(each(1..=15)))
+  model = Model.parse(kind.circuit)
+  var rng = random.new(draw)
+  cell = kind.draw(model, edit rng)
+  points = Scan { top_hz: 1e6, decades: 4, noise: 0.002, seed: draw }.measure(
+    w => model.response(cell, [w / (tau * 1e4)]).ohms[0]
+  )
+
+  target = Target.new(points)
+  fit = Fit.of(model, target, 0.05)
+  worse_by = target.leftovers(model, cell).sum(z => z.abs().powi(2))
+    - fit.leftovers.sum(z => z.abs().powi(2))
+  if worse_by <= noise.allowance(fit.leftovers, fit.parameter_count) {
+    expect fit.rival_ohms is not none or 1 / 1.05 < fit.bulk_ohms / cell[model.bulk].exp() < 1.05
+  }
+}
