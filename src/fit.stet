@@ -17,7 +17,14 @@ pub data Fit {
   rival_ohms: Amount?,       // An Rb beyond the tolerance that fits as well, if one was found.
 }
 
-const starts_per_parameter = 8
+// The random starts for each parameter: inside the sweep, partly above it, and with Rb held at each
+// edge of the tolerance.
+const inside_starts = 8
+const fast_starts = 4
+const held_starts = 2
+
+// The share of the elements that are above the sweep, in a start that's partly there.
+const fast_share = 0.6
 
 // The seed is fixed, so that the same sweep always gives the same report.
 const seed = 1
@@ -28,14 +35,19 @@ fn search(model: Model, target: Target) -> List<Solution> {
 
   bounds = target.bounds(model)
   var rng = random.new(seed), solutions = List<Solution>()
-  for _ in 0..starts_per_parameter * model.parameter_count() {
+  for _ in 0..inside_starts * model.parameter_count() {
     solutions.push(target.descend(model, target.random_start(model, edit rng), bounds))
+  }
+
+  // An element that's too fast for the sweep can pass for part of Rb, or hide Rb's own arc.
+  for _ in 0..fast_starts * model.parameter_count() {
+    solutions.push(target.descend(model, target.random_start(model, edit rng, fast_share), bounds))
   }
 
   solutions.sort_by(solution => solution.cost)
 
-  // Which arc is the electrolyte's is too important to leave to chance. And a random start's time
-  // constants are all inside the sweep, from where one that's beyond it may not be reached.
+  // Which arc is the electrolyte's is too important to leave to chance. And no random start has
+  // a time constant that's too slow for the sweep, so such a one may not have been reached.
   best = copy solutions[0].parameters
   for start in model.exchanges(best) + target.slow_diffusions(model, best) {
     solution = target.descend(model, start, bounds)
@@ -82,13 +94,17 @@ fn find_rival(
   }
 
   // The starts may all have ended in the same part of a flat valley. So hold Rb at each edge of the
-  // tolerance, and see whether the other elements can make up for it.
+  // tolerance, and see whether the other elements can make up for it. That takes fresh starts
+  // too, since an element that a good fit has no use for is too far out of scale to come back.
+  var starts = good.map(solution => solution.parameters), rng = random.new(seed + 1)
+  for _ in 0..held_starts * model.parameter_count() {
+    starts.push(target.random_start(model, edit rng, fast_share))
+  }
+
   var bounds = target.bounds(model)
   for edge in [level - margin, level + margin] {
     bounds[model.bulk] = Bounds { low: edge, high: edge }
-    if good.any(start => target.descend(model, start.parameters, bounds).cost <= ceiling) {
-      return edge
-    }
+    if starts.any(start => target.descend(model, start, bounds).cost <= ceiling) { return edge }
   }
 
   none

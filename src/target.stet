@@ -19,10 +19,14 @@ pub type Target {
 // factor of about a million, where an element acts as a short or an open circuit.
 const reach = 14.0
 
+// How far above the sweep a fast element may start, as a natural log. That's about two decades.
+const fast_reach = 5.0
+
 // Values of w * time constant: where finite diffusion meets its boundary, and where it's still
 // within about 2% of semi-infinite.
 const diffusion_ends = [1.0, 10.0]
 
+// The points are in order, from the highest frequency down.
 pub fn Target.new(points: [Point]) -> Target {
   require not points.is_empty()
 
@@ -64,13 +68,20 @@ pub fn Target.bounds(self, model: Model) -> List<Bounds> {
 }
 
 // Gives each element about the impedance that was measured at a frequency chosen at random, so
-// that it starts out with some effect on the sweep.
-pub fn Target.random_start(self, model: Model, edit rng: random.Rng) -> List<F64> {
+// that it starts out with some effect on the sweep. `fast_share` is the chance that an element gets
+// the first point's impedance instead, and at a frequency above the sweep.
+pub fn Target.random_start(
+  self,
+  model: Model,
+  edit rng: random.Rng,
+  fast_share: F64 = 0,
+) -> List<F64> {
   var start = List<F64>()
   for element in model.elements {
-    at = rng.below(@points.size)
+    is_fast = fast_share > 0 and rng.float() < fast_share
+    at = if is_fast { 0 } else { rng.below(@points.size) }
     level = @points[at].ohms.abs().ln() + rng.normal() - 0.5
-    log_ratio = @ratios[at].ln()
+    log_ratio = @ratios[at].ln() + if is_fast { rng.float() * fast_reach } else { 0.0 }
     match element.kind {
       :resistor => start.push(level)
       :capacitor => start.push(level + log_ratio)
