@@ -78,3 +78,13 @@ test "an electrolyte whose own arc is above the sweep isn't given the electrodes
 
   if conductivity(points, ["p(Rb,C)-p(R1,CPE)"]) is some(value) { expect is_right(value, 190) }
 }
+
+// 20 ohms of electrolyte and a film of 30, whose arc is far above the sweep.
+fn hidden_film(w: F64) -> Complex {
+  resistor(20) + parallel(resistor(30), capacitor(1e-12, w)) + capacitor(2e-5, w)
+}
+
+test "an arc that happens to fit the noise doesn't rule out one above the sweep" {
+  points = Scan { noise: 0.005, seed: 38 }.measure(w => hidden_film(w))
+  expect conductivity(points, ["Rb-p(R1,C1)-C2"]) is none
+}
