@@ -80,11 +80,25 @@ test "an electrolyte whose own arc is above the sweep isn't given the electrodes
 }
 
 // 20 ohms of electrolyte and a film of 30, whose arc is far above the sweep.
-fn hidden_film(w: F64) -> Complex {
-  resistor(20) + parallel(resistor(30), capacitor(1e-12, w)) + capacitor(2e-5, w)
-}
+fn hidden_film(w: F64) -> Complex { resistor(20) + parallel(resistor(30), capacitor(1e-12, w)) }
 
 test "an arc that happens to fit the noise doesn't rule out one above the sweep" {
-  points = Scan { noise: 0.005, seed: 38 }.measure(w => hidden_film(w))
+  points = Scan { noise: 0.005, seed: 38 }.measure(w => hidden_film(w) + capacitor(2e-5, w))
   expect conductivity(points, ["Rb-p(R1,C1)-C2"]) is none
+}
+
+test "at most one in a hundred sweeps that can't determine Rb gets a conductivity" {
+  set_time_limit(120s)
+  is_blocking = each(true, false)
+  var answers = 0
+  for seed in 1..=200 {
+    points = Scan { noise: 0.005, seed: u64(seed) }.measure(w => {
+      if is_blocking { hidden_film(w) + capacitor(2e-5, w) } else { hidden_film(w) }
+    })
+
+    circuit = if is_blocking { "Rb-p(R1,C1)-C2" } else { "Rb-p(R1,C1)" }
+    if conductivity(points, [circuit]) is not none { answers += 1 }
+  }
+
+  expect answers <= 2
 }
