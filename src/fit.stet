@@ -125,9 +125,14 @@ pub fn Fit.of(model: Model, target: Target, tolerance: Amount) -> Fit {
       }
   }
 
-  // A rival is always looked for, at the user's tolerance, and one that's found is reported.
-  claim any find_rival(_, _, _, _, asked) returned rival {
-    asked == tolerance and identical(result.rival_ohms, rival.map(level => size_at(level)))
+  // A rival is always looked for at the user's tolerance, among all that the search returned.
+  claim any find_rival(_, _, given, _, asked) returned _ {
+    asked == tolerance and any search(_, _) returned solutions { identical(given, solutions) }
+  }
+
+  // One that's found is reported.
+  claim every find_rival(_, _, _, _, _) returned rival {
+    rival is none or identical(result.rival_ohms, rival.map(level => size_at(level)))
   }
 
   solutions = search(model, target)
@@ -135,6 +140,12 @@ pub fn Fit.of(model: Model, target: Target, tolerance: Amount) -> Fit {
   leftovers = target.leftovers(model, best.parameters)
   squares = leftovers.sum(z => z.re * z.re + z.im * z.im)
   allowance = noise.allowance(leftovers, model.parameter_count())
+
+  // The allowance is for one parameter, but to hide an arc above the sweep, a fit has to give up
+  // two or three that may have been fitting the noise. So twice as far off, allow twice as much.
+  // That leaves an ordinary valley as it was, since there the cost has risen four times as much.
+  rival = find_rival(model, target, solutions, allowance, tolerance)
+    else find_rival(model, target, solutions, 2 * allowance, (1 + tolerance).powi(2) - 1)
   Fit {
     name: model.name,
     parameter_count: model.parameter_count(),
@@ -142,8 +153,7 @@ pub fn Fit.of(model: Model, target: Target, tolerance: Amount) -> Fit {
     bulk_ohms: size_at(best.parameters[model.bulk]),
     leftovers,
     misfit: (squares / F64(leftovers.size)).sqrt(),
-    rival_ohms: find_rival(model, target, solutions, allowance, tolerance)
-      .map(level => size_at(level)),
+    rival_ohms: rival.map(level => size_at(level)),
   }
 }
 
