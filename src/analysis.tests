@@ -102,3 +102,15 @@ test "at most one in a hundred sweeps that can't determine Rb gets a conductivit
 
   expect answers <= 2
 }
+
+fn leads(henries: F64, w: F64) -> Complex { Complex { re: 0, im: w * henries } }
+
+// The leads cancel the arc's reactance, so no reading is inductive.
+test "an arc that the leads hide isn't taken for the electrolyte" {
+  points = Scan { top_hz: 1e6, decades: 7, noise: 0.001 }.measure(w => {
+    leads(1.5e-6, w) + resistor(5) + parallel(resistor(34), capacitor(2e-9, w))
+  })
+
+  expect points.all(point => point.ohms.im < 0.01 * point.ohms.abs())
+  expect conductivity(points, ["Rb-p(R1,C1)"]) is none
+}
