@@ -1,17 +1,28 @@
 // These tests simulate cells whose conductivity is known, and look only at the final answer.
+import math { tau }
+import random
 import ./cells { Scan, capacitor, cpe, finite_diffusion, parallel, resistor }
 import ./complex { Complex }
-import ./sweep { Point }
+import ./sweep { Filter, Point }
 
 // With this cell, the conductivity is 1 / Rb.
 const cell = Cell { gap_cm: 1, area_cm2: 1 }
 const limits = Limits { max_misfit: 0.02, tolerance: 0.05 }
 
 fn conductivity(points: [Point], circuits: [Str]) -> F64? {
-  sweep = Sweep { header_line: 1, used: points, left_out: [] }
+  conductivity_of(Sweep { header_line: 1, used: points, left_out: [] }, circuits)
+}
+
+fn conductivity_of(measured: Sweep, circuits: [Str]) -> F64? {
   models = circuits.map(circuit => Model.parse(circuit))
-  :fitted(_, :determined(_, reported)) = analyze(sweep, models, cell, limits) else return none
+  :fitted(_, :determined(_, reported)) = analyze(measured, models, cell, limits) else return none
   reported
+}
+
+// Leaves out the readings that the command would.
+fn as_read(points: [Point]) -> Sweep {
+  text = cells.as_csv(points)
+  sweep.read(text.lines(), Filter { slack: limits.max_misfit })
 }
 
 fn is_right(reported: F64, true_ohms: F64) -> Bool { 1 / 1.05 < reported * true_ohms < 1.05 }
@@ -113,4 +124,28 @@ test "an arc that the leads hide isn't taken for the electrolyte" {
 
   expect points.all(point => point.ohms.im < 0.01 * point.ohms.abs())
   expect conductivity(points, ["Rb-p(R1,C1)"]) is none
+}
+
+test "whatever the leads' inductance, an answer is right, and a whole arc gets one" {
+  set_time_limit(120s)
+  seed = u64(each(1..=150))
+  var rng = random.new(seed)
+  henries = 1e-7 * F64(30).pow(rng.float())
+  bulk_ohms = 3 * F64(10).pow(rng.float())
+  arc_ohms = bulk_ohms * (0.5 + 2 * rng.float())
+  arc_hz = 3e3 * F64(1000).pow(rng.float())
+  points = Scan { top_hz: 1e6, noise: 0.002, seed }.measure(w => {
+    leads(henries, w)
+      + resistor(bulk_ohms)
+      + parallel(resistor(arc_ohms), capacitor(1 / (tau * arc_hz * arc_ohms), w))
+  })
+
+  measured = as_read(points)
+  reported = conductivity_of(measured, ["Rb-p(R1,C1)"])
+  if reported is some(value) { expect is_right(value, bulk_ohms) }
+
+  // Long leads can bend even a whole arc so far that the model isn't adequate.
+  if arc_hz <= 1e4 and reported is none {
+    expect Fit.of(Model.parse("Rb-p(R1,C1)"), Target.new(measured.used), 0.05).misfit > 0.02
+  }
 }
