@@ -59,12 +59,13 @@ fn search(model: Model, target: Target) -> List<Solution> {
   solutions.sorted_by(solution => solution.cost)
 }
 
-// Looks for a fit that the sweep can't tell from the best one, but whose Rb is different by the
-// tolerance or more, and returns that Rb's level.
+// Looks for a fit that the sweep can't tell from the best one, but whose Rb differs from `level`
+// by the tolerance or more, and returns that Rb's level.
 fn find_rival(
   model: Model,
   target: Target,
   solutions: [Solution],
+  level: F64,
   allowance: F64,
   tolerance: F64,
 ) -> F64? {
@@ -72,8 +73,7 @@ fn find_rival(
   claim if result is none {
     every other in solutions {
       if other.cost <= solutions[0].cost + allowance {
-        not ((other.parameters[model.bulk] - solutions[0].parameters[model.bulk]).abs()
-          > tolerance.log1p())
+        not ((other.parameters[model.bulk] - level).abs() > tolerance.log1p())
       }
     }
   }
@@ -84,10 +84,8 @@ fn find_rival(
     }
   }
 
-  best = solutions[0]
-  level = best.parameters[model.bulk]
   margin = tolerance.log1p()
-  ceiling = best.cost + allowance
+  ceiling = solutions[0].cost + allowance
   good = solutions.filter(solution => solution.cost <= ceiling)
   if good.first_where(other => (other.parameters[model.bulk] - level).abs() > margin) is some(far) {
     return far.parameters[model.bulk]
@@ -110,6 +108,32 @@ fn find_rival(
   none
 }
 
+// Looks for a rival with the allowance that the best solution's own leftovers call for.
+fn rival_within_noise(
+  model: Model,
+  target: Target,
+  solutions: [Solution],
+  level: F64,
+  tolerance: F64,
+) -> F64? {
+  leftovers = target.leftovers(model, solutions[0].parameters)
+  allowance = noise.allowance(leftovers, model.parameter_count())
+
+  // The allowance is for one parameter, but to hide an arc above the sweep, a fit has to give up
+  // two or three that may have been fitting the noise. So twice as far off, allow twice as much.
+  // That leaves an ordinary valley as it was, since there the cost has risen four times as much.
+  find_rival(model, target, solutions, level, allowance, tolerance)
+    else find_rival(model, target, solutions, level, 2 * allowance, (1 + tolerance).powi(2) - 1)
+}
+
+// The leads' inductance can cancel an arc's reactance without making any reading inductive, and the
+// best fit then takes that arc's resistance for the electrolyte's.
+fn rival_with_leads(model: Model, target: Target, best: Solution, tolerance: F64) -> F64? {
+  wired = target.with_leads()
+  refitted = wired.descend(model, best.parameters, wired.bounds(model))
+  rival_within_noise(model, wired, [refitted], best.parameters[model.bulk], tolerance)
+}
+
 // The tolerance is a fraction.
 pub fn Fit.of(model: Model, target: Target, tolerance: Amount) -> Fit {
   require target.points.size > model.parameter_count()
@@ -125,35 +149,34 @@ pub fn Fit.of(model: Model, target: Target, tolerance: Amount) -> Fit {
       }
   }
 
-  // A rival is always looked for at the user's tolerance, among all that the search returned.
-  claim any find_rival(_, _, given, _, asked) returned _ {
-    asked == tolerance and any search(_, _) returned solutions { identical(given, solutions) }
+  // A rival to this Rb is always looked for at the user's tolerance, among all that the search
+  // returned.
+  claim any find_rival(_, _, given, around, _, asked) returned _ {
+    asked == tolerance
+      and size_at(around) == result.bulk_ohms
+      and any search(_, _) returned solutions { identical(given, solutions) }
   }
 
   // One that's found is reported.
-  claim every find_rival(_, _, _, _, _) returned rival {
-    rival is none or identical(result.rival_ohms, rival.map(level => size_at(level)))
+  claim every find_rival(_, _, _, _, _, _) returned rival {
+    rival is none or identical(result.rival_ohms, rival.map(found => size_at(found)))
   }
 
   solutions = search(model, target)
   best = solutions[0]
   leftovers = target.leftovers(model, best.parameters)
   squares = leftovers.sum(z => z.re * z.re + z.im * z.im)
-  allowance = noise.allowance(leftovers, model.parameter_count())
-
-  // The allowance is for one parameter, but to hide an arc above the sweep, a fit has to give up
-  // two or three that may have been fitting the noise. So twice as far off, allow twice as much.
-  // That leaves an ordinary valley as it was, since there the cost has risen four times as much.
-  rival = find_rival(model, target, solutions, allowance, tolerance)
-    else find_rival(model, target, solutions, 2 * allowance, (1 + tolerance).powi(2) - 1)
+  level = best.parameters[model.bulk]
+  rival = rival_within_noise(model, target, solutions, level, tolerance)
+    else rival_with_leads(model, target, best, tolerance)
   Fit {
     name: model.name,
     parameter_count: model.parameter_count(),
     values: model.values(best.parameters, target.w0),
-    bulk_ohms: size_at(best.parameters[model.bulk]),
+    bulk_ohms: size_at(level),
     leftovers,
     misfit: (squares / F64(leftovers.size)).sqrt(),
-    rival_ohms: rival.map(level => size_at(level)),
+    rival_ohms: rival.map(found => size_at(found)),
   }
 }
 

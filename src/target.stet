@@ -11,6 +11,8 @@ pub type Target {
   pub readonly w0: F64,  // The angular frequency at the middle of the sweep, on a log scale.
   ratios: List<F64>,     // Each point's w/w0.
   weights: List<F64>,    // Each point's 1/|Z|, so that large impedances don't drown out the rest.
+  leads: List<F64>,      // What one henry in series would add to the weighted parts.
+  max_henries: F64 = 0,  // The most that a fit may put down to the leads.
   levels: Bounds,
   times: Bounds,
 }
@@ -26,6 +28,9 @@ const fast_reach = 5.0
 // within about 2% of semi-infinite.
 const diffusion_ends = [1.0, 10.0]
 
+// The most inductance that the leads are taken to have, which is that of about ten meters of wire.
+const max_lead_henries = 1e-5
+
 // The points are in order, from the highest frequency down.
 pub fn Target.new(points: [Point]) -> Target {
   require not points.is_empty()
@@ -39,10 +44,14 @@ pub fn Target.new(points: [Point]) -> Target {
     w0: tau * middle_hz,
     ratios: points.map(point => point.hz / middle_hz),
     weights: points.map(point => 1 / point.ohms.abs()),
+    leads: points.flat_map(point => [0.0, tau * point.hz / point.ohms.abs()]),
     levels: Bounds { low: sizes.low - margin, high: sizes.high + margin },
     times: Bounds { low: -margin, high: margin },
   }
 }
+
+// A fit to this target also gets whatever inductance in the leads suits it best.
+pub fn Target.with_leads(self) -> Target { Target { ..self, max_henries: max_lead_henries } }
 
 fn extent(numbers: [F64]) -> Bounds {
   var bounds = Bounds { low: F64.infinity(), high: -F64.infinity() }
@@ -117,12 +126,12 @@ pub fn Target.slow_diffusions(self, model: Model, parameters: [F64]) -> List<Lis
   variants
 }
 
-// Returns each point's measured impedance less the model's, as a fraction of the measured |Z|.
+// Returns each point's measured impedance less the fit's, as a fraction of the measured |Z|.
 pub fn Target.leftovers(self, model: Model, parameters: [F64]) -> List<Complex> {
   claim result.size == @points.size
 
-  ohms = model.response(parameters, @ratios).ohms
-  List.filled_by(@points.size, i => (@points[i].ohms - ohms[i]) * @weights[i])
+  parts = @residuals(model, parameters).values
+  List.filled_by(@points.size, i => -Complex { re: parts[2 * i], im: parts[2 * i + 1] })
 }
 
 fn Target.weighted_parts(self, ohms: [Complex]) -> List<F64> {
@@ -137,12 +146,36 @@ fn Target.weighted_parts(self, ohms: [Complex]) -> List<F64> {
 
 // Goes downhill from one starting point.
 pub fn Target.descend(self, model: Model, start: [F64], bounds: [Bounds]) -> Solution {
-  least_squares.minimize(start, bounds, parameters => {
-    response = model.response(parameters, @ratios)
-    errors = List.filled_by(@points.size, i => response.ohms[i] - @points[i].ohms)
-    Residuals {
-      values: @weighted_parts(errors),
-      slopes: response.slopes.map(slopes => @weighted_parts(slopes)),
-    }
-  })
+  least_squares.minimize(start, bounds, parameters => @residuals(model, parameters))
+}
+
+fn Target.residuals(self, model: Model, parameters: [F64]) -> Residuals {
+  response = model.response(parameters, @ratios)
+  errors = List.filled_by(@points.size, i => response.ohms[i] - @points[i].ohms)
+  var residuals = Residuals {
+    values: @weighted_parts(errors),
+    slopes: response.slopes.map(slopes => @weighted_parts(slopes)),
+  }
+
+  if @max_henries > 0 { @add_leads(edit residuals) }
+  residuals
+}
+
+// Adds the inductance that fits best. The residuals are linear in it, so it needs no search.
+fn Target.add_leads(self, edit residuals: Residuals) {
+  henries = @henries_to_cancel(residuals.values)
+  @add_inductance(edit residuals.values, henries.clamp(0, @max_henries))
+
+  // Between its limits, it also takes up what it can of any change in a parameter.
+  if 0 < henries < @max_henries {
+    for edit slopes in residuals.slopes { @add_inductance(edit slopes, @henries_to_cancel(slopes)) }
+  }
+}
+
+fn Target.henries_to_cancel(self, parts: [F64]) -> F64 {
+  -math.dot(parts, @leads) / math.dot(@leads, @leads)
+}
+
+fn Target.add_inductance(self, edit parts: [F64], henries: F64) {
+  for i, part in @leads { parts[i] += part * henries }
 }
