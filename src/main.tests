@@ -179,6 +179,16 @@ test "the flat end of a sweep with the wrong sign isn't taken for the electrolyt
   })
 }
 
+test "a wrong sign gets no conductivity, even if most of the sweep is flat" with scenarios {
+  with_tool(() => {
+    points = Scan { decades: 6 }.measure(w => {
+      resistor(20) + parallel(resistor(150), capacitor(-1e-7, w))
+    })
+
+    expect headline(points, "-m Rb").0 == 1
+  })
+}
+
 test "a sweep may have as many unphysical readings as usable ones, and no more" with scenarios {
   with_tool(() => {
     // Readings that are left out for another reason count on neither side.
