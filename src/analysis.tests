@@ -149,3 +149,16 @@ test "whatever the leads' inductance, an answer is right, and a whole arc gets o
     expect Fit.of(Model.parse("Rb-p(R1,C1)"), Target.new(measured.used), 0.05).misfit > 0.02
   }
 }
+
+test "with either sign, an answer is right, however much of the sweep is flat" {
+  set_time_limit(120s)
+  (sign, arc_ohms, arc_hz) = (each(1.0, -1.0), each(3.0, 20.0, 150.0), each(100.0, 3e3, 3e4))
+  points = Scan { decades: 7, noise: each(0.0, 0.003) }.measure(w => {
+    resistor(20) + parallel(resistor(arc_ohms), capacitor(sign / (tau * arc_hz * arc_ohms), w))
+  })
+
+  circuit = each("Rb", "p(Rb,C)", "Rb-C", "Rb-p(R1,C1)")
+  reported = conductivity_of(as_read(points), [circuit])
+  if reported is some(value) { expect is_right(value, 20) }
+  if sign > 0 and circuit == "Rb-p(R1,C1)" { expect reported is not none }
+}
