@@ -1,12 +1,15 @@
 # Notes
 
 ## Open questions about the spec
-- **Should a sweep with many inductive readings be refused, even if they aren't most of it?** Here
-  it isn't, since leads are inductive at high frequencies. But a wrong sign looks much the same.
-  Take 20 ohm in series with 150 ohm and 0.1 µF in parallel, from 100 kHz to 0.1 Hz, with the sign
-  wrong. 27 readings are left out and 34 used, and `-m Rb` alone gives a conductivity from 170 ohm,
-  which breaks rule 3. Adding `Rb-CPE` or `Rb-p(R1,C1)` withholds it. To tell the two apart takes a
-  new rule, such as that no inductive reading's real part is far below Rb.
+- **Should a model be believed if no candidate has the cell's arc?** Here it is, and that can break
+  rule 3. Take 20 ohm in series with an arc of 150 whose top is at 2 MHz, measured up to 100 kHz.
+  `-m Rb` alone is adequate, and gives the conductivity of 170 ohm. Adding `Rb-p(R1,C1)` withholds
+  it. The other choice is always to try a spare arc, but one can hide above any sweep, so that
+  would withhold nearly every answer.
+- **Should a sweep be refused if it's more inductive than any leads?** Here it isn't, unless most
+  of it is inductive or an inductive reading's real part is well below Rb. Refusing would catch a
+  wrong sign where only the foot of an arc shows, but would also refuse real cells' inductive
+  loops and instruments' artifacts, until the user left them out.
 - **What makes a model adequate?** The spec doesn't say. Here its root-mean-square error, with each
   point's error taken relative to the measured |Z|, is at most `--max-misfit`.
 - **Which models are "equally adequate"?** Here all the adequate ones are, however many parameters
@@ -33,6 +36,8 @@
 - No point is dropped just for fitting badly.
 - A reading is inductive, or has a negative real part, only if that part is more than
   `--max-misfit` of its |Z|. Less than that is taken for noise, and used.
+- An inductive reading is "well below Rb" if its real part, with that much added for noise, is still
+  below the chosen model's Rb by more than the tolerance. One with a negative real part never is.
 - A frequency or a |Z| outside 1e-30 to 1e30 is left out, which catches instruments' overload marks.
 - A frequency that's measured twice is used twice, but counts once toward having enough.
 - "About as well" is judged from the best fit's own leftover errors. Errors that drift with

@@ -54,6 +54,8 @@ share a name, as in `Rb-p(R1,C1)-p(R2-W,C2)`. Every model has one `Rb`.
 ## When the conductivity is withheld
 - **No model is adequate.** The misfit is the root mean square of |measured − fitted| / |measured|,
   and has to be at most `--max-misfit` (2%).
+- **An inductive reading's real part is well below Rb.** The fit has then counted an arc as
+  electrolyte. Check the header's sign and the leads, or leave that line out if it's a glitch.
 - **Two adequate models disagree** by more than `--tolerance` (5%) of the lower conductivity.
 - **An adequate model can't pin down Rb.** It fits about as well, at 99% confidence, with an Rb
   that's off by the tolerance. Measure at higher frequencies, or drop the model if you can rule it
@@ -61,11 +63,12 @@ share a name, as in `Rb-p(R1,C1)-p(R2-W,C2)`. Every model has one `Rb`.
 - **The sweep is unfit to use.** It needs more different frequencies than any model has parameters,
   and no more inductive or negative readings than usable ones.
 
-The answer is only as good as the candidates, and the cell is taken to be two parallel plates. Only
-Rb is checked for being determined, so the other fitted values may not be.
+The answer is only as good as the candidates. If the cell has an arc at or above the top of the
+sweep, and no candidate does, its resistance can be taken for the electrolyte's. A wrong sign makes
+that likelier, so check the header if many readings are left out as inductive.
 
-Check the header's sign if many readings are left out as inductive. With the wrong sign, a flat low
-end that's most of the sweep is still used, and `-m Rb` alone takes all of it for the electrolyte.
+The cell is taken to be two parallel plates. Only Rb is checked for being determined, so the other
+fitted values may not be.
 
 ## What's proved, and what's only tested
 The proofs hold for any fits that the search comes up with. They don't say that it finds good ones,
@@ -97,11 +100,13 @@ real measurements.
 
 **The verdict**
 - Proved: once the sweep is fitted, a conductivity is given exactly when some model is adequate, no
-  two adequate models disagree beyond the tolerance, and no rival Rb was found for any of them.
+  two adequate models disagree beyond the tolerance, no rival Rb was found for any of them, and no
+  line that's left out as inductive has a real part well below the chosen model's Rb.
 - Proved: it's gap / (area × Rb), for the adequate model with the fewest parameters. A tie goes to
   the closer fit, and then to the earlier.
-- Proved: a verdict that withholds it picks out the models to blame: two different adequate ones
-  that disagree, or an adequate one with its rival Rb, or the closest if none is adequate.
+- Proved: a verdict that withholds it picks out what's to blame: two different adequate models that
+  disagree, an adequate one with its rival Rb, such an inductive line, or the closest model if none
+  is adequate.
 
 **The report**
 - Proved: the cell, limits, candidates and filters in the options are the ones that are used, on all

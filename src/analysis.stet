@@ -28,7 +28,7 @@ pub fn analyze(sweep: Sweep, models: [Model], cell: Cell, limits: Limits) -> Ana
       and (every i, fit in fits {
         fit.is_of(models[i], sweep.used.size) and fit.is_consistent()
       })
-      and identical(decided, verdict.decide(fits, cell, limits))
+      and identical(decided, verdict.decide(fits, sweep.left_out, cell, limits))
   }
 
   // A fit reaches the verdict as it was made, with any rival that was found.
@@ -57,7 +57,7 @@ pub fn analyze(sweep: Sweep, models: [Model], cell: Cell, limits: Limits) -> Ana
 
   target = Target.new(sweep.used)
   fits = models.map(model => Fit.of(model, target, limits.tolerance))
-  :fitted(fits, verdict.decide(fits, cell, limits))
+  :fitted(fits, verdict.decide(fits, sweep.left_out, cell, limits))
 }
 
 pub fn Analysis.has_conductivity(self) -> Bool { self is :fitted(_, :determined(_, _)) }

@@ -185,7 +185,12 @@ test "a wrong sign gets no conductivity, even if most of the sweep is flat" with
       resistor(20) + parallel(resistor(150), capacitor(-1e-7, w))
     })
 
-    expect headline(points, "-m Rb").0 == 1
+    expect headline(points, "-m Rb")
+      == (
+        1,
+        "Conductivity withheld: line 2 is inductive, and its real part is well below the "
+          + "fitted Rb of 170.0 ohm, so check the signs and the leads.",
+      )
   })
 }
 

@@ -61,6 +61,10 @@ fn headline(fits: [Fit], verdict: Verdict, limits: Limits) -> Text {
   match verdict {
     :determined(_, siemens_per_cm) => "Conductivity: {significant(siemens_per_cm * 1000)} mS/cm\n"
     :none_adequate(_) => withheld("no model is adequate")
+    :contradicted(chosen, line) => withheld(
+      "line {line} is inductive, and its real part is well below the "
+        + "fitted Rb of {significant(fits[chosen].bulk_ohms)} ohm, so check the signs and the leads"
+    )
     :disputed(_, first, second) => withheld(
       "{fits[first].name} and {fits[second].name} are both adequate, "
         + "but disagree about it by more than {percent(limits.tolerance)}"
@@ -76,8 +80,8 @@ fn headline(fits: [Fit], verdict: Verdict, limits: Limits) -> Text {
 fn featured(verdict: Verdict) -> (Str, Size) {
   match verdict {
     :none_adequate(closest) => ("Closest model, which isn't adequate", closest)
-    :determined(chosen, _) | :disputed(chosen, _, _) | :ambiguous(chosen, _, _) => {
-      ("Simplest adequate model", chosen)
+    :determined(i, _) | :contradicted(i, _) | :disputed(i, _, _) | :ambiguous(i, _, _) => {
+      ("Simplest adequate model", i)
     }
   }
 }
@@ -165,9 +169,11 @@ fn sweep_section(sweep: Sweep) -> Text {
 spec fn is_featured(fit: Fit, analysis: Analysis) -> Bool {
   :fitted(fits, verdict) = analysis else return false
   match verdict {
-    :determined(i, _) | :none_adequate(i) | :disputed(i, _, _) | :ambiguous(i, _, _) => {
-      i < fits.size and identical(fit, fits[i])
-    }
+    :determined(i, _)
+      | :none_adequate(i)
+      | :contradicted(i, _)
+      | :disputed(i, _, _)
+      | :ambiguous(i, _, _) => i < fits.size and identical(fit, fits[i])
   }
 }
 

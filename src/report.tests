@@ -16,7 +16,7 @@ fn fit_with(name: Str, parameter_count: Size, misfit: F64, bulk_ohms: F64) -> Fi
 }
 
 fn report_on(fits: [Fit]) -> Text {
-  text(one_point, :fitted(fits, verdict.decide(fits, cell, limits)), limits)
+  text(one_point, :fitted(fits, verdict.decide(fits, [], cell, limits)), limits)
 }
 
 test "a dispute names the two models that disagree, even if neither was chosen" {

@@ -8,7 +8,7 @@ pub type Magnitude = F64 where 1e-30 <= it <= 1e30
 
 // Lines are numbered from 1, as in an editor.
 pub data Point { line: Int, hz: Magnitude, ohms: Complex }
-pub data LeftOut { line: Int, hz: F64?, reason: Reason }
+pub data LeftOut { line: Int, hz: F64?, ohms: Complex?, reason: Reason }
 
 pub table Reason | message: Str {
   skipped        | "named by --skip-line"
@@ -128,10 +128,10 @@ fn Filter.judge(self, line: Int, reading: Reading) -> Use {
 
   is_skipped = @skipped_lines.has(line)
   match reading {
-    :damaged(hz, reason) => :left_out(LeftOut { line, hz, reason })
-    :complete(hz, _) if is_skipped => :left_out(LeftOut { line, hz, reason: :skipped })
+    :damaged(hz, reason) => :left_out(LeftOut { line, hz, ohms: none, reason })
+    :complete(hz, ohms) if is_skipped => :left_out(LeftOut { line, hz, ohms, reason: :skipped })
     :complete(hz, ohms) => match @objection(hz, ohms) {
-      some(reason) => :left_out(LeftOut { line, hz, reason })
+      some(reason) => :left_out(LeftOut { line, hz, ohms, reason })
       none => :used(Point { line, hz, ohms })
     }
   }
@@ -244,7 +244,8 @@ spec fn is_rightly_used(point: Point, reading: Reading, filter: Filter) -> Bool 
 spec fn is_rightly_left_out(entry: LeftOut, reading: Reading, filter: Filter) -> Bool {
   match reading {
     :damaged(hz, reason) => identical(entry.hz, hz) and entry.reason == reason
-    :complete(hz, ohms) =>
-      identical(entry.hz, hz) and applies(entry.reason, entry.line, hz, ohms, filter)
+    :complete(hz, ohms) => identical(entry.hz, hz)
+      and identical(entry.ohms, ohms)
+      and applies(entry.reason, entry.line, hz, ohms, filter)
   }
 }

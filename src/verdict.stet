@@ -1,7 +1,7 @@
 // Chooses among the fitted models, and decides whether the conductivity may be reported.
 import ./elements { Amount }
 import ./fit { Fit }
-import ./sweep { Magnitude }
+import ./sweep { LeftOut, Magnitude }
 
 pub data Cell { gap_cm: Magnitude, area_cm2: Magnitude }
 
@@ -12,6 +12,7 @@ pub data Limits { max_misfit: Amount, tolerance: Amount }
 pub type Verdict =
   | determined(chosen: Size, siemens_per_cm: F64)
   | none_adequate(closest: Size)
+  | contradicted(chosen: Size, line: Int)
   | disputed(chosen: Size, first: Size, second: Size)
   | ambiguous(chosen: Size, culprit: Size, rival_ohms: Amount)
 
@@ -57,26 +58,46 @@ fn find_dispute(fits: [Fit], cell: Cell, limits: Limits) -> (Size, Size)? {
   none
 }
 
-pub fn decide(fits: [Fit], cell: Cell, limits: Limits) -> Verdict {
+// The real part of an inductive reading is still the cell's own, whether the leads or a wrong sign
+// made it inductive. If that's well below Rb, the fit has counted an arc as electrolyte. A real
+// part that's negative is no cell's, so it shows nothing.
+fn contradicts(entry: LeftOut, fit: Fit, limits: Limits) -> Bool {
+  if entry.reason != :inductive { return false }
+
+  ohms = entry.ohms else return false
+  with_noise = ohms.re + limits.max_misfit * ohms.abs()
+  with_noise >= 0 and with_noise * (1 + limits.tolerance) < fit.bulk_ohms
+}
+
+pub fn decide(fits: [Fit], left_out: [LeftOut], cell: Cell, limits: Limits) -> Verdict {
   require not fits.is_empty()
 
   claim (result is :determined(_, _))
     == (fits.any(fit => fit.misfit <= limits.max_misfit)
       and all_adequate_agree(fits, cell, limits)
-      and fits.all(fit => fit.misfit > limits.max_misfit or fit.rival_ohms is none))
+      and fits.all(fit => fit.misfit > limits.max_misfit or fit.rival_ohms is none)
+      and every i, fit in fits {
+        if is_simplest_adequate(fits, limits, i) {
+          left_out.all(entry => not is_inductive_below(entry, fit.bulk_ohms, limits))
+        }
+      })
 
   claim match result {
     :determined(chosen, conductivity) => is_simplest_adequate(fits, limits, chosen)
       and identical(conductivity, conductivity_by(fits[chosen], cell))
-    :disputed(chosen, _, _) | :ambiguous(chosen, _, _) => is_simplest_adequate(fits, limits, chosen)
+    :contradicted(chosen, _) | :disputed(chosen, _, _) | :ambiguous(chosen, _, _) =>
+      is_simplest_adequate(fits, limits, chosen)
     :none_adequate(_) => fits.all(fit => fit.misfit > limits.max_misfit)
   }
 
-  // The user drops a candidate by these names, so each has to be of a model that's to blame.
+  // The user drops a candidate or a line by these names, so each has to be of one that's to blame.
   claim match result {
     :determined(_, _) => true
     :none_adequate(closest) =>
       closest < fits.size and fits.all(fit => fits[closest].misfit <= fit.misfit)
+    :contradicted(chosen, line) => left_out.any(entry => {
+      entry.line == line and is_inductive_below(entry, fits[chosen].bulk_ohms, limits)
+    })
     :disputed(_, first, second) => are_in_dispute(fits, cell, limits, first, second)
     :ambiguous(_, culprit, rival_ohms) => culprit < fits.size
       and fits[culprit].misfit <= limits.max_misfit
@@ -98,6 +119,10 @@ pub fn decide(fits: [Fit], cell: Cell, limits: Limits) -> Verdict {
 
   chosen = simplest_adequate(fits, limits)
     else return :none_adequate(fits.find_min_by(fit => fit.misfit) else panic("there's a fit"))
+
+  if left_out.first_where(entry => contradicts(entry, fits[chosen], limits)) is some(entry) {
+    return :contradicted(chosen, entry.line)
+  }
 
   if find_dispute(fits, cell, limits) is some((first, second)) {
     proof agrees_with_itself(conductivity_by(fits[first], cell), 1 + limits.tolerance)
@@ -129,6 +154,12 @@ spec fn is_simplest_adequate(fits: [Fit], limits: Limits, chosen: Int) -> Bool {
         }
     }
   }
+}
+
+spec fn is_inductive_below(entry: LeftOut, bulk_ohms: F64, limits: Limits) -> Bool {
+  (:inductive, some(ohms)) = (entry.reason, entry.ohms) else return false
+  highest_real = ohms.re + limits.max_misfit * ohms.re.hypot(ohms.im)
+  highest_real >= 0 and bulk_ohms > highest_real * (1 + limits.tolerance)
 }
 
 spec fn are_in_dispute(fits: [Fit], cell: Cell, limits: Limits, first: Int, second: Int) -> Bool {

@@ -1,3 +1,5 @@
+import ./complex { Complex }
+
 const cell = Cell { gap_cm: 0.5, area_cm2: 2 }
 const limits = Limits { max_misfit: 0.02, tolerance: 0.25 }
 
@@ -7,34 +9,56 @@ fn fit_with(parameter_count: Size, misfit: Amount, bulk_ohms: Amount) -> Fit {
 
 test "the simplest adequate model gives the conductivity" {
   fits = [fit_with(5, 0.001, 51), fit_with(2, 0.021, 500), fit_with(3, 0.02, 50)]
-  expect decide(fits, cell, limits) == :determined(2, 0.005)
+  expect decide(fits, [], cell, limits) == :determined(2, 0.005)
 }
 
 test "of two that are as simple, the closer wins, and then the earlier" {
   fits = [fit_with(3, 0.015, 51), fit_with(3, 0.01, 50), fit_with(3, 0.01, 52)]
-  expect decide(fits, cell, limits) == :determined(1, 0.005)
+  expect decide(fits, [], cell, limits) == :determined(1, 0.005)
 }
 
 test "with no adequate model, the closest is named" {
-  expect decide([fit_with(2, 0.5, 50), fit_with(3, 0.03, 50)], cell, limits) == :none_adequate(1)
+  expect decide([fit_with(2, 0.5, 50), fit_with(3, 0.03, 50)], [], cell, limits)
+    == :none_adequate(1)
 }
 
 test "models may differ by the tolerance, and no more" {
-  expect decide([fit_with(2, 0.01, 1), fit_with(3, 0.01, 1.25)], cell, limits)
+  expect decide([fit_with(2, 0.01, 1), fit_with(3, 0.01, 1.25)], [], cell, limits)
     == :determined(0, 0.25)
-  expect decide([fit_with(2, 0.01, 1), fit_with(3, 0.01, 1.2501)], cell, limits)
+  expect decide([fit_with(2, 0.01, 1), fit_with(3, 0.01, 1.2501)], [], cell, limits)
     == :disputed(0, 0, 1)
 }
 
 test "two models on either side of the chosen one can disagree" {
   fits = [fit_with(2, 0.01, 50), fit_with(3, 0.01, 60), fit_with(4, 0.01, 42)]
-  expect decide(fits, cell, limits) == :disputed(0, 2, 1)
+  expect decide(fits, [], cell, limits) == :disputed(0, 2, 1)
 }
 
 test "a rival fit matters in any adequate model, and in no other" {
   simple = fit_with(2, 0.01, 50)
   loose = Fit { ..fit_with(5, 0.01, 50), rival_ohms: 30 }
-  expect decide([loose], cell, limits) == :ambiguous(0, 0, 30)
-  expect decide([simple, loose], cell, limits) == :ambiguous(0, 1, 30)
-  expect decide([simple, Fit { ..loose, misfit: 0.03 }], cell, limits) == :determined(0, 0.005)
+  expect decide([loose], [], cell, limits) == :ambiguous(0, 0, 30)
+  expect decide([simple, loose], [], cell, limits) == :ambiguous(0, 1, 30)
+  expect decide([simple, Fit { ..loose, misfit: 0.03 }], [], cell, limits) == :determined(0, 0.005)
+}
+
+fn inductive(line: Int, re: F64, im: F64) -> LeftOut {
+  LeftOut { line, hz: 1e5, ohms: Complex { re, im }, reason: :inductive }
+}
+
+test "an inductive reading may be below Rb by the noise and the tolerance, and no more" {
+  // Its |Z| is 50, so its real part may really be 31, and Rb a quarter more than that.
+  left_out = [inductive(2, 60, 80), inductive(3, 30, 40)]
+  poor = fit_with(1, 0.5, 500)
+  expect decide([poor, fit_with(2, 0.01, 38.7)], left_out, cell, limits) is :determined(1, _)
+  expect decide([poor, fit_with(2, 0.01, 38.8)], left_out, cell, limits) == :contradicted(1, 3)
+}
+
+test "a reading that's impossible, or that the user left out, shows nothing about Rb" {
+  entry = each(inductive(2, -30, 40), LeftOut {
+    ..inductive(2, 30, 40),
+    reason: each(:skipped, :above_window, :below_window),
+  })
+
+  expect decide([fit_with(2, 0.01, 50)], [entry], cell, limits) == :determined(0, 0.005)
 }
