@@ -162,3 +162,12 @@ test "with either sign, an answer is right, however much of the sweep is flat" {
   if reported is some(value) { expect is_right(value, 20) }
   if sign > 0 and circuit == "Rb-p(R1,C1)" { expect reported is not none }
 }
+
+// Rb is under 1% of any reading here, and each reading's phase is off by 0.05 degrees.
+test "more readings don't average away the instrument's own error" {
+  points = Scan { top_hz: 2, decades: 1, per_decade: 500, noise: 1e-4 }.measure(w => {
+    (resistor(50) + capacitor(1.5e-5, w)) * Complex { re: 1, im: 0.0009 }
+  })
+
+  expect conductivity(points, ["Rb-C"]) is none
+}

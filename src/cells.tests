@@ -35,13 +35,19 @@ pub fn randles(w: F64) -> Complex {
 }
 
 // Noise is the standard deviation of each part, as a fraction of |Z|.
-pub data Scan { top_hz: F64 = 1e5, decades: Size = 5, noise: F64 = 0, seed: u64 = 7 }
+pub data Scan {
+  top_hz: F64 = 1e5,
+  decades: Size = 5,
+  per_decade: Size = 10,
+  noise: F64 = 0,
+  seed: u64 = 7,
+}
 
-// Measures ten points in each decade, from the top down.
+// Measures from the top down.
 pub fn Scan.measure(self, impedance: fn(F64) -> Complex) -> List<Point> {
   var rng = random.new(@seed), points = List<Point>()
-  for i in 0..=10 * @decades {
-    hz = @top_hz * F64(10).pow(-F64(i) / 10)
+  for i in 0..=@per_decade * @decades {
+    hz = @top_hz * F64(10).pow(-F64(i) / F64(@per_decade))
     exact = impedance(tau * hz)
     noise = Complex { re: rng.normal(), im: rng.normal() } * (@noise * exact.abs())
     points.push(Point { line: i + 2, hz, ohms: exact + noise })
