@@ -171,3 +171,25 @@ test "more readings don't average away the instrument's own error" {
 
   expect conductivity(points, ["Rb-C"]) is none
 }
+
+test "with readings that are all off by up to 0.1%, an answer is right, however many there are" {
+  set_time_limit(120s)
+  (circuit, exponent) = each(("Rb-C", 1.0), ("Rb-CPE", 0.9))
+  scan = Scan {
+    top_hz: each(2.0, 3.0, 5.0, 100.0),
+    decades: 1,
+    per_decade: each(10, 50, 300),
+    noise: each(1e-4, 5e-4),
+  }
+
+  // The phase is off by the same everywhere, or by a delay, which grows with the frequency.
+  (radians, growth) = (each(-0.001, 0.001), each(0, 1))
+  points = scan.measure(w => {
+    error = radians * (w / (tau * scan.top_hz)).powi(growth)
+    (resistor(50) + cpe(2e-5, exponent, w)) * Complex { re: 1, im: error }
+  })
+
+  reported = conductivity(points, [circuit])
+  if reported is some(value) { expect is_right(value, 50) }
+  if scan.top_hz == 100 { expect reported is not none }
+}
