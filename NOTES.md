@@ -41,5 +41,6 @@
 - A frequency or a |Z| outside 1e-30 to 1e30 is left out, which catches instruments' overload marks.
 - A frequency that's measured twice is used twice, but counts once toward having enough.
 - "About as well" is judged from the best fit's own leftover errors. Errors that drift with
-  frequency count as fewer measurements, and no reading is trusted to better than 0.1%.
+  frequency count as fewer measurements. No reading is trusted to better than 0.1%, and taking more
+  of them doesn't change that.
 - `--skip-line` counts every line of the file from 1, and refuses a line that isn't a measurement.

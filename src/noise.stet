@@ -4,9 +4,15 @@ import ./complex { Complex }
 // No instrument is trusted to better than this fraction of |Z|, however smooth its readings are.
 const best_accuracy = 0.001
 
-// Returns how far the sum of squares may rise above the best fit's, within a 99% confidence
-// interval for one parameter. `leftovers` are that fit's, in order of frequency.
+// Returns how far the sum of squares may rise above the best fit's, for another to fit about as
+// well. `leftovers` are the best fit's, in order of frequency.
 pub fn allowance(leftovers: [Complex], parameter_count: Size) -> F64 {
+  // The instrument may be off in the same way at every point, and that doesn't average out.
+  scatter_allowance(leftovers, parameter_count) + F64(leftovers.size) * best_accuracy.powi(2)
+}
+
+// The rise that's within a 99% confidence interval for one parameter.
+fn scatter_allowance(leftovers: [Complex], parameter_count: Size) -> F64 {
   require leftovers.size > parameter_count
 
   freedom = F64(2 * leftovers.size - parameter_count)
@@ -45,10 +51,12 @@ test "Student's t matches the printed tables" {
 test "errors that drift allow much more than scattered ones of the same size" {
   scattered = List.filled_by(50, i => Complex { re: if i % 2 == 0 { 0.01 } else { -0.01 }, im: 0 })
   drifting = List.filled_by(50, i => Complex { re: if i < 25 { 0.01 } else { -0.01 }, im: 0 })
-  expect allowance(scattered, 0).is_near(2.626 * 2.626 * 0.005 / 100, 1e-6)
-  expect allowance(drifting, 0) > 30 * allowance(scattered, 0)
+  expect scatter_allowance(scattered, 0).is_near(2.626 * 2.626 * 0.005 / 100, 1e-6)
+  expect scatter_allowance(drifting, 0) > 30 * scatter_allowance(scattered, 0)
 }
 
 test "a perfect fit still allows for the instrument" {
-  expect allowance(List.filled(50, Complex { re: 0, im: 0 }), 0).is_near(2.626e-3 * 2.626e-3, 1e-8)
+  perfect = List.filled(50, Complex { re: 0, im: 0 })
+  expect scatter_allowance(perfect, 0).is_near(2.626e-3 * 2.626e-3, 1e-8)
+  expect allowance(perfect, 0).is_near(2.626e-3 * 2.626e-3 + 50 * 1e-3 * 1e-3, 1e-8)
 }
