@@ -150,6 +150,14 @@ test "the report has each measured line once, with its own frequency and reason"
   })
 }
 
+test "readings that end in a carriage return alone are each used" with scenarios {
+  with_tool(() => {
+    input = "frequency_hz,real_ohm,imag_ohm\n4,50,0\n3,50,0\n2,50,0\r1,50,0\r"
+    expect numbered_rows(run_command("- {cell} -m Rb", input: input).stdout)
+      == ["2 4", "3 3", "4 2", "5 1"]
+  })
+}
+
 test "two readings that are both 1% from the model don't pin down Rb" with scenarios {
   with_tool(() => {
     expect headline(at_each_hertz(List.filled(2, Complex { re: 50, im: -0.5 })), "-m Rb")
