@@ -123,8 +123,9 @@ fn numbered_rows(report: Str) -> List<Text> {
 
 test "the report has each measured line once, with its own frequency and reason" (lines: Lines)
     with scenarios {
-  line_end = each("\n", "\r\n")
-  var input = "# cell 7{line_end}frequency_hz,real_ohm,imag_ohm", expected = List<Text>()
+  // Readings may be pasted under a header from another system.
+  (comment_end, line_end) = (each("\n", "\r\n", "\r"), each("\n", "\r\n", "\r"))
+  var input = "# cell 7{comment_end}frequency_hz,real_ohm,imag_ohm", expected = List<Text>()
   for i, line in lines {
     input.add(line_end)
     (hz, kind) = line else continue
