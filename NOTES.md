@@ -43,4 +43,5 @@
 - "About as well" is judged from the best fit's own leftover errors. Errors that drift with
   frequency count as fewer measurements. No reading is trusted to better than 0.1%, and taking more
   of them doesn't change that.
+- A line ends with LF, CR LF or CR alone.
 - `--skip-line` counts every line of the file from 1, and refuses a line that isn't a measurement.

@@ -60,7 +60,9 @@ fn read_sweep(options: Options, limits: Limits) -> sweep.Sweep {
       and identical(filter.max_hz, options.max_hz)
       and filter.skipped_lines == options.skip_lines
       and filter.slack == limits.max_misfit
-      and any io.Reader.read_all(_) returned input { lines == input.utf8_lossy().lines() }
+      and any io.Reader.read_all(_) returned input {
+        lines == input.utf8_lossy().replace("\r\n", "\n").replace("\r", "\n").lines()
+      }
   }
 
   bytes = io.reader_or_stdin(options.sweep.path()).read_all() catch e {
@@ -75,7 +77,8 @@ fn read_sweep(options: Options, limits: Limits) -> sweep.Sweep {
   }
 
   // Instruments often write units in Latin-1, in comments and columns that aren't needed.
-  text = bytes.utf8_lossy()
+  // A spreadsheet's "Macintosh" CSV ends its lines with a carriage return alone.
+  text = bytes.utf8_lossy().replace("\r\n", "\n").replace("\r", "\n")
   measured = sweep.read(text.lines(), filter) catch e { fail BadInput { message: e.message } }
   for line in options.skip_lines {
     if not measured.left_out.any(entry => entry.line == line) {
