@@ -84,19 +84,19 @@ real measurements.
   reasons a damaged line gets.
 
 **Fitting**
-- Proved: every candidate's fit is given all of the used points and no others, unless the sweep is
-  unfit. Then there are no fits and no conductivity, and the reason is true.
+- Proved: every candidate's search is given all of the used points and no others, unless the sweep
+  is unfit. Then there are no fits and no conductivity, and the reason is true.
 - Proved: a fit's values and leftover errors both come from the best solution that the search
   returned. The Rb that the verdict goes by is the `Rb` among those values, and the misfit is the
   root mean square of those leftovers.
 - Proved: no fitted resistance is negative.
-- Proved: a rival Rb is looked for in every fit, at your tolerance, and if the search comes upon one
-  that fits about as well, the verdict is told.
+- Proved: a rival Rb is looked for in every fit, at your tolerance, and then with leads if there's
+  none. If the search comes upon one that fits about as well, the verdict is told.
 - Checked on every call: each fitted value is a number, and those that aren't resistances aren't
   negative either. The program stops if that fails.
 - Only tested: the circuit that a model's text stands for, the elements' formulas and the C calls,
-  and so that the values do give those leftovers. Also finding the best fit, finding a rival, and
-  how much worse still counts as "about as well".
+  and so that the values do give those leftovers. Also finding the best fit, finding a rival, the
+  leads' effect, and how much worse still counts as "about as well".
 
 **The verdict**
 - Proved: once the sweep is fitted, a conductivity is given exactly when some model is adequate, no

@@ -141,21 +141,33 @@ pub fn Fit.of(model: Model, target: Target, tolerance: Amount) -> Fit {
   claim result.is_of(model, target.points.size)
   claim result.is_consistent()
 
+  // The search is for this model alone, and on all of the points.
+  claim before search(searched, against) {
+    identical(searched, model) and identical(against, target)
+  }
+
   // The values and the leftovers are both those of the best fit that was found.
   claim any search(_, _) returned solutions {
     identical(result.values, model.values(solutions[0].parameters, target.w0))
-      and any Target.leftovers(_, _, parameters) returned leftovers {
-        identical(parameters, solutions[0].parameters) and identical(leftovers, result.leftovers)
+      and any Target.leftovers(against, _, parameters) returned leftovers {
+        identical(against, target)
+          and identical(parameters, solutions[0].parameters)
+          and identical(leftovers, result.leftovers)
       }
   }
 
   // A rival to this Rb is always looked for at the user's tolerance, among all that the search
-  // returned.
-  claim any find_rival(_, _, given, around, _, asked) returned _ {
+  // returned, and with the allowance for the noise.
+  claim any find_rival(_, against, given, around, allowed, asked) returned _ {
     asked == tolerance
+      and identical(against, target)
+      and (any noise.allowance(_, _) returned allowance { identical(allowed, allowance) })
       and size_at(around) == result.bulk_ohms
       and any search(_, _) returned solutions { identical(given, solutions) }
   }
+
+  // Rb isn't called determined until the leads have been tried too.
+  claim if result.rival_ohms is none { rival_with_leads returned none }
 
   // One that's found is reported.
   claim every find_rival(_, _, _, _, _, _) returned rival {
