@@ -72,6 +72,19 @@ test "a whole report" with scenarios {
   })
 }
 
+const sample: [u8] = embed "../samples/blocking.csv"
+
+test "the sample gives the results that README.md shows" with scenarios {
+  scenarios.run(main, autostart: false, () => {
+    scenarios.write_file("blocking.csv", sample)
+    expect run_command("blocking.csv {cell} -m Rb-C -m Rb-CPE -m 'p(Rb,C)-CPE'").stdout.lines()[0]
+      == "Conductivity: 4.996 mS/cm"
+    expect run_command("blocking.csv {cell} -m Rb-CPE --max-hz 30").stdout.lines()[0]
+      == "Conductivity withheld: the sweep doesn't determine Rb, "
+        + "as Rb-CPE fits about as well with 45.98 ohm as with 48.28."
+  })
+}
+
 test "every line is listed, even when there are too few to fit" with scenarios {
   with_tool(() => {
     outcome = run_command("rough.csv {cell} -m Rb -m Rb-CPE --min-hz 5 --skip-line 3")
