@@ -10,6 +10,9 @@
   of it is inductive or an inductive reading's real part is well below Rb. Refusing would catch a
   wrong sign where only the foot of an arc shows, but would also refuse real cells' inductive
   loops and instruments' artifacts, until the user left them out.
+- **How good are the leads and the instrument?** Here the leads have at most 10 µH, and an error
+  that all the readings share is at most about 0.1%. Beyond either, a conductivity can be wrong.
+  They could be options.
 - **What makes a model adequate?** The spec doesn't say. Here its root-mean-square error, with each
   point's error taken relative to the measured |Z|, is at most `--max-misfit`.
 - **Which models are "equally adequate"?** Here all the adequate ones are, however many parameters
@@ -43,5 +46,7 @@
 - "About as well" is judged from the best fit's own leftover errors. Errors that drift with
   frequency count as fewer measurements. No reading is trusted to better than 0.1%, and taking more
   of them doesn't change that.
+- A fit whose Rb is twice the tolerance away may be worse by twice as much, and still count.
+- The leads' inductance can only withhold a conductivity. No value or leftover that's shown has it.
 - A line ends with LF, CR LF or CR alone.
 - `--skip-line` counts every line of the file from 1, and refuses a line that isn't a measurement.

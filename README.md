@@ -60,6 +60,7 @@ share a name, as in `Rb-p(R1,C1)-p(R2-W,C2)`. Every model has one `Rb`.
 - **An adequate model can't pin down Rb.** It fits about as well, at 99% confidence, with an Rb
   that's off by the tolerance. Measure at higher frequencies, or drop the model if you can rule it
   out. One with a spare arc in series usually does this, since that arc could hide above the sweep.
+  The other fit may include up to 10 µH in the leads, since they can hide an arc too.
 - **The sweep is unfit to use.** It needs more different frequencies than any model has parameters,
   and no more inductive or negative readings than usable ones.
 
@@ -67,8 +68,9 @@ The answer is only as good as the candidates. If the cell has an arc at or above
 sweep, and no candidate does, its resistance can be taken for the electrolyte's. A wrong sign makes
 that likelier, so check the header if many readings are left out as inductive.
 
-The cell is taken to be two parallel plates. Only Rb is checked for being determined, so the other
-fitted values may not be.
+The cell is taken to be two parallel plates, the instrument to be good to about 0.1%, and the leads
+to have at most 10 µH. Only Rb is checked for being determined, so the other fitted values may not
+be.
 
 ## What's proved, and what's only tested
 The proofs hold for any fits that the search comes up with. They don't say that it finds good ones,
@@ -117,8 +119,8 @@ real measurements.
 - Only tested: parsing the options, laying rows out as text, rounding, that a fit's sections are all
   there, the tables of models and of values, and the wording and names of a reason to withhold.
 
-The search makes eight random starts for each parameter, and then a few from its best fit, with Rb
-and another resistor exchanged or with a `Ws` or `Wo` made slow. It can still miss the best fit, as
-it did for 4 of 16,000 simulated sweeps with `Ws` or `Wo`. And 99% confidence isn't certainty: two
-others of those sweeps got a conductivity that was off by more than the tolerance, one by about a
-sixth, where an arc lay above the highest frequency.
+The search makes twelve random starts for each parameter, four of them partly above the sweep, and
+then a few from its best fit, with Rb and another resistor exchanged or with a `Ws` or `Wo` made
+slow. It can still miss the best fit. And 99% confidence isn't certainty: now and then, noise gives
+a conductivity that's off by more than the tolerance, most of all in a sparse sweep, or where an
+arc lies above the highest frequency.
