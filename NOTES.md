@@ -1,37 +1,54 @@
 # Notes
 
 ## Open questions about the spec
-- **Should a model be believed if no candidate has the cell's arc?** Here it is, and that can break
-  rule 3. Take 20 ohm in series with an arc of 150 whose top is at 2 MHz, measured up to 100 kHz.
-  `-m Rb` alone is adequate, and gives the conductivity of 170 ohm. Adding `Rb-p(R1,C1)` withholds
-  it. The other choice is always to try a spare arc, but one can hide above any sweep, so that
-  would withhold nearly every answer.
-- **Should a sweep be refused if it's more inductive than any leads?** Here it isn't, unless most
-  of it is inductive or an inductive reading's real part is well below Rb. Refusing would catch a
-  wrong sign where only the foot of an arc shows, but would also refuse real cells' inductive
-  loops and instruments' artifacts, until the user left them out.
-- **How good are the leads and the instrument?** Here the leads have at most 10 µH, and an error
-  that all the readings share is at most about 0.1%. Beyond either, a conductivity can be wrong.
-  They could be options.
-- **What makes a model adequate?** The spec doesn't say. Here its root-mean-square error, with each
-  point's error taken relative to the measured |Z|, is at most `--max-misfit`.
-- **Which models are "equally adequate"?** Here all the adequate ones are, however many parameters
-  they have. That is the cautious reading: a larger model that the sweep can't rule out can block
-  the answer, until the user measures more or takes that model off the list.
-- **When does a sweep "really determine" the conductivity?** Agreement between models isn't enough,
-  since one model may fit just as well with a quite different resistance. Here that withholds the
-  conductivity too.
-- **Which resistance is the liquid's?** The user says, by naming it `Rb` in every model.
+- **Should the doubt withhold more than its formula does?** Here it does, to keep rule 7. The formula,
+  (Rb − doubt) × (1 + tolerance) < Rb, takes an ohm in the leads to move Rb by an ohm, which is
+  true only if Rb is in series with the rest. In `p(Rb-C1,R1)` it can move by several. So the chosen
+  model is also refitted with the leads off by the doubt, each way. If that moves the conductivity
+  beyond the tolerance, it's withheld in the same words, after every other reason.
 
 ## Rules that must always hold
-1. A fitted resistance is never negative.
+1. A fitted resistance is never negative, even if the leads' is more than I measured.
 2. I get no conductivity if two adequate models disagree about it by more than my tolerance.
 3. I get no conductivity that my sweep doesn't determine, and none from a model that fits badly.
-4. Every frequency that I measured is either used, or listed with the reason for leaving it out.
+4. Every frequency that I measured, in the sweep or the short, is either used, or listed with the
+   reason for leaving it out.
 5. The model that I'm given is the simplest adequate one.
 6. The conductivity is my cell's gap, divided by its area and by that model's `Rb`.
+7. I get no conductivity that the doubt in my leads could move by more than my tolerance.
 
 ## Other rules
+The owner has settled these. README.md gives the limits that they put on rule 3.
+- The candidates are believed, even if none has the cell's arc. No spare arc is tried.
+- A sweep isn't refused for being more inductive than any leads, unless most of it is inductive or
+  an inductive reading's real part is well below Rb.
+- The leads have at most 10 µH, and an error that all the readings share is at most about 0.1%.
+  Neither is an option.
+- A model is adequate if its root-mean-square error, with each point's error taken relative to the
+  measured |Z|, is at most `--max-misfit`.
+- All adequate models are "equally adequate", however many parameters they have.
+- A sweep doesn't determine the conductivity if an adequate model fits about as well with an Rb
+  that's off by the tolerance, even if the models agree.
+- The user says which resistance is the liquid's, by naming it `Rb` in every model.
+
+With `--lead-ohms` or `--short`:
+- Each candidate is fitted in series with the leads' resistance and an inductance of 0 to 10 µH. The
+  inductance counts as a parameter everywhere, and may differ in a rival fit.
+- A reading is left out as inductive only if it exceeds the reactance of 10 µH by more than
+  `--max-misfit` of its |Z|.
+- Before such a reading is compared with Rb, the leads' resistance at its frequency comes off its
+  real part. What's left shows nothing if it's negative. The noise is still that of the measured |Z|.
+- A short's real part that's negative within noise counts as 0, and then those at one frequency are
+  averaged. They're interpolated in log frequency, and the lowest's holds below it.
+- A reading above the short's highest usable frequency is left out. That reason ranks just after
+  `--max-hz`, so such a reading never counts as inductive or negative.
+- A line of the short whose impedance is exactly zero is left out, as a sweep's is.
+- The doubt is `--lead-error` of the leads' resistance, at a short's lowest usable frequency. It's
+  the same number of ohms at every frequency.
+- The doubt's formula withholds after "no model is adequate" and an inductive line, and before
+  disagreement and rivals.
+
+And the rest:
 - Of two adequate models with as many parameters, the closer fit is chosen, and then the earlier.
 - If no model is adequate, the closest one's values and leftover errors are shown, and marked so.
 - A withheld conductivity appears nowhere in the report, though each model's Rb does.
@@ -47,6 +64,7 @@
   frequency count as fewer measurements. No reading is trusted to better than 0.1%, and taking more
   of them doesn't change that.
 - A fit whose Rb is twice the tolerance away may be worse by twice as much, and still count.
-- The leads' inductance can only withhold a conductivity. No value or leftover that's shown has it.
+- Without `--lead-ohms` or `--short`, the leads' inductance can only withhold a conductivity. No
+  value or leftover that's shown has it.
 - A line ends with LF, CR LF or CR alone.
-- `--skip-line` counts every line of the file from 1, and refuses a line that isn't a measurement.
+- `--skip-line` counts every line of the sweep from 1, and refuses a line that isn't a measurement.
