@@ -26,7 +26,7 @@ pub fn analyze(sweep: Sweep, models: [Model], cell: Cell, limits: Limits) -> Ana
   claim if result is :fitted(fits, decided) {
     fits.size == models.size
       and (every i, fit in fits {
-        fit.is_of(models[i], sweep.used.size) and fit.is_consistent()
+        fit.is_of(models[i], none, sweep.used.size) and fit.is_consistent()
       })
       and identical(decided, verdict.decide(fits, sweep.left_out, cell, limits))
   }

@@ -1,7 +1,7 @@
 // These tests simulate cells whose conductivity is known, and look only at the final answer.
 import math { tau }
 import random
-import ./cells { Scan, capacitor, cpe, finite_diffusion, parallel, resistor }
+import ./cells { Scan, capacitor, cpe, finite_diffusion, inductor, parallel, resistor }
 import ./complex { Complex }
 import ./sweep { Filter, Point }
 
@@ -114,12 +114,10 @@ test "at most one in a hundred sweeps that can't determine Rb gets a conductivit
   expect answers <= 2
 }
 
-fn leads(henries: F64, w: F64) -> Complex { Complex { re: 0, im: w * henries } }
-
 // The leads cancel the arc's reactance, so no reading is inductive.
 test "an arc that the leads hide isn't taken for the electrolyte" {
   points = Scan { top_hz: 1e6, decades: 7, noise: 0.001 }.measure(w => {
-    leads(1.5e-6, w) + resistor(5) + parallel(resistor(34), capacitor(2e-9, w))
+    inductor(1.5e-6, w) + resistor(5) + parallel(resistor(34), capacitor(2e-9, w))
   })
 
   expect points.all(point => point.ohms.im < 0.01 * point.ohms.abs())
@@ -135,7 +133,7 @@ test "whatever the leads' inductance, an answer is right, and a whole arc gets o
   arc_ohms = bulk_ohms * (0.5 + 2 * rng.float())
   arc_hz = 3e3 * F64(1000).pow(rng.float())
   points = Scan { top_hz: 1e6, noise: 0.002, seed }.measure(w => {
-    leads(henries, w)
+    inductor(henries, w)
       + resistor(bulk_ohms)
       + parallel(resistor(arc_ohms), capacitor(1 / (tau * arc_hz * arc_ohms), w))
   })

@@ -13,6 +13,8 @@ pub fn cpe(q: F64, n: F64, w: F64) -> Complex {
 
 pub fn capacitor(farads: F64, w: F64) -> Complex { Complex { re: 0, im: -1 / (w * farads) } }
 
+pub fn inductor(henries: F64, w: F64) -> Complex { Complex { re: 0, im: w * henries } }
+
 pub type Boundary = absorbing | blocking
 
 // Both parts are divided by cosh, which overflows at high frequencies.

@@ -83,6 +83,8 @@ fn resistance(name: Str, level: F64) -> Value {
 // The sign of any other quantity is checked on every call, by its type.
 fn quantity(name: Str, amount: Amount, unit: Str) -> Value { Value { name, amount, unit } }
 
+pub fn inductance(name: Str, henries: Amount) -> Value { quantity(name, henries, "H") }
+
 // Converts the parameters of the element called `name`.
 pub fn Kind.values(self, name: Str, parameters: [F64], w0: F64) -> List<Value> {
   require parameters.size == @parameter_count

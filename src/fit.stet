@@ -2,6 +2,7 @@
 import random
 import ./complex { Complex }
 import ./elements { Amount, Value, size_at }
+import ./leads { Leads }
 import ./least_squares { Bounds, Solution }
 import ./model { Model, shows_bulk }
 import ./noise
@@ -35,12 +36,12 @@ fn search(model: Model, target: Target) -> List<Solution> {
 
   bounds = target.bounds(model)
   var rng = random.new(seed), solutions = List<Solution>()
-  for _ in 0..inside_starts * model.parameter_count() {
+  for _ in 0..inside_starts * target.parameter_count(model) {
     solutions.push(target.descend(model, target.random_start(model, edit rng), bounds))
   }
 
   // An element that's too fast for the sweep can pass for part of Rb, or hide Rb's own arc.
-  for _ in 0..fast_starts * model.parameter_count() {
+  for _ in 0..fast_starts * target.parameter_count(model) {
     solutions.push(target.descend(model, target.random_start(model, edit rng, fast_share), bounds))
   }
 
@@ -95,7 +96,7 @@ fn find_rival(
   // tolerance, and see whether the other elements can make up for it. That takes fresh starts
   // too, since an element that a good fit has no use for is too far out of scale to come back.
   var starts = good.map(solution => solution.parameters), rng = random.new(seed + 1)
-  for _ in 0..held_starts * model.parameter_count() {
+  for _ in 0..held_starts * target.parameter_count(model) {
     starts.push(target.random_start(model, edit rng, fast_share))
   }
 
@@ -117,7 +118,7 @@ fn rival_within_noise(
   tolerance: F64,
 ) -> F64? {
   leftovers = target.leftovers(model, solutions[0].parameters)
-  allowance = noise.allowance(leftovers, model.parameter_count())
+  allowance = noise.allowance(leftovers, target.parameter_count(model))
 
   // The allowance is for one parameter, but to hide an arc above the sweep, a fit has to give up
   // two or three that may have been fitting the noise. So twice as far off, allow twice as much.
@@ -129,6 +130,9 @@ fn rival_within_noise(
 // The leads' inductance can cancel an arc's reactance without making any reading inductive, and the
 // best fit then takes that arc's resistance for the electrolyte's.
 fn rival_with_leads(model: Model, target: Target, best: Solution, tolerance: F64) -> F64? {
+  // If the user gave leads, every fit so far has had its own inductance.
+  if target.leads is not none { return none }
+
   wired = target.with_leads()
   refitted = wired.descend(model, best.parameters, wired.bounds(model))
   rival_within_noise(model, wired, [refitted], best.parameters[model.bulk], tolerance)
@@ -136,9 +140,9 @@ fn rival_with_leads(model: Model, target: Target, best: Solution, tolerance: F64
 
 // The tolerance is a fraction.
 pub fn Fit.of(model: Model, target: Target, tolerance: Amount) -> Fit {
-  require target.points.size > model.parameter_count()
+  require target.points.size > target.parameter_count(model)
 
-  claim result.is_of(model, target.points.size)
+  claim result.is_of(model, target.leads, target.points.size)
   claim result.is_consistent()
 
   // The search is for this model alone, and on all of the points.
@@ -148,7 +152,13 @@ pub fn Fit.of(model: Model, target: Target, tolerance: Amount) -> Fit {
 
   // The values and the leftovers are both those of the best fit that was found.
   claim any search(_, _) returned solutions {
-    identical(result.values, model.values(solutions[0].parameters, target.w0))
+    own = model.values(solutions[0].parameters, target.w0)
+    identical(result.values.first_items(own.size), own)
+      and (if target.leads is none {
+        result.values.size == own.size
+      } else {
+        result.values.size == own.size + 1 and result.values[own.size].name == "leads.L"
+      })
       and any Target.leftovers(against, _, parameters) returned leftovers {
         identical(against, target)
           and identical(parameters, solutions[0].parameters)
@@ -183,8 +193,8 @@ pub fn Fit.of(model: Model, target: Target, tolerance: Amount) -> Fit {
     else rival_with_leads(model, target, best, tolerance)
   Fit {
     name: model.name,
-    parameter_count: model.parameter_count(),
-    values: model.values(best.parameters, target.w0),
+    parameter_count: target.parameter_count(model),
+    values: target.values(model, best.parameters),
     bulk_ohms: size_at(level),
     leftovers,
     misfit: (squares / F64(leftovers.size)).sqrt(),
@@ -192,9 +202,11 @@ pub fn Fit.of(model: Model, target: Target, tolerance: Amount) -> Fit {
   }
 }
 
-pub spec fn Fit.is_of(self, model: Model, point_count: Int) -> Bool {
+pub spec fn Fit.is_of(self, model: Model, leads: Leads?, point_count: Int) -> Bool {
   @name == model.name
-    and @parameter_count == model.elements.sum(element => element.kind.parameter_count)
+    and @parameter_count
+      == model.elements.sum(element => element.kind.parameter_count)
+        + (if leads is none { 0 } else { 1 })
     and @leftovers.size == point_count
 }
 

@@ -1,5 +1,5 @@
 import math { tau }
-import ./cells { Boundary, Scan, capacitor, finite_diffusion, parallel, resistor }
+import ./cells { Boundary, Scan, capacitor, finite_diffusion, inductor, parallel, resistor }
 import ./sweep { Point }
 
 fn fitted(model: Str, points: [Point]) -> Fit {
@@ -244,4 +244,60 @@ test "if a cell's own values fit about as well, their Rb is the one found or the
   if worse_by <= noise.allowance(fit.leftovers, fit.parameter_count) {
     expect fit.rival_ohms is not none or 1 / 1.05 < fit.bulk_ohms / cell[model.bulk].exp() < 1.05
   }
+}
+
+fn fitted_with_leads(model: Str, points: [Point], lead_ohms: Amount) -> Fit {
+  Fit.of(Model.parse(model), Target.new(points, Leads.constant(lead_ohms, 0)), 0.05)
+}
+
+// 2 ohms of electrolyte, behind leads of 0.3.
+fn coin_cell(henries: F64, w: F64) -> Complex {
+  resistor(0.3) + inductor(henries, w) + resistor(2) + cells.cpe(2e-5, 0.9, w)
+}
+
+test "with leads, an exact sweep gives back the cell's values and then the inductance" {
+  henries = each(1e-8, 1e-6, 9.9e-6)
+  fit = fitted_with_leads("Rb-CPE", Scan { top_hz: 1e6 }.measure(w => coin_cell(henries, w)), 0.3)
+  expect fit.has_values([2, 2e-5, 0.9, henries], 1e-6) and fit.misfit < 1e-8
+  expect fit.values[3].name == "leads.L" and fit.values[3].unit == "H"
+  expect fit.parameter_count == 4 and fit.rival_ohms is none
+}
+
+test "the inductance stays from 0 to 10 microhenries, though the sweep would be fitted better beyond" {
+  (henries, nearest) = each((-1e-6, 0.0), (1.2e-5, 1e-5))
+  fit = fitted_with_leads("Rb-CPE", Scan { top_hz: 1e6 }.measure(w => coin_cell(henries, w)), 0.3)
+  expect fit.values[3].amount == nearest and fit.misfit > 0.01
+}
+
+test "with leads, the leftovers follow from the values, and are relative to the measured |Z|" {
+  points = Scan { top_hz: 1e6, noise: 0.02 }.measure(w => coin_cell(2e-6, w))
+  fit = fitted_with_leads("Rb-C", points, 0.3)
+  [rb, c, l] = fit.values.map(value => value.amount) else panic("the fit has three values")
+  for i, point in points {
+    ohms = resistor(0.3 + rb) + capacitor(c, tau * point.hz) + inductor(l, tau * point.hz)
+    expect (fit.leftovers[i] - (point.ohms - ohms) / point.ohms.abs()).abs() < 1e-12
+  }
+}
+
+test "leads with more resistance than was measured leave Rb near zero, and not below it" {
+  points = Scan { top_hz: 1e6 }.measure(w => coin_cell(1e-6, w))
+  expect 0 <= fitted_with_leads("Rb-CPE", points, each(3.0, 30.0)).bulk_ohms < 1e-3
+}
+
+test "the inductance takes a degree of freedom from the confidence interval" {
+  // With a third reading that's exact, Rb is open to t * sqrt(2 / 3 / freedom) times the error.
+  // That's 1.47 times with five degrees of freedom and 1.88 with four, and 4.76 / 1.88 is 2.53.
+  exact = Point { line: 4, hz: 0.1, ohms: resistor(50) }
+  expect fitted("Rb", with_errors(0.026) + [exact]).rival_ohms is none
+  expect fitted_with_leads("Rb", with_errors(0.026) + [exact], 0).rival_ohms is not none
+  expect fitted_with_leads("Rb", with_errors(0.024) + [exact], 0).rival_ohms is none
+}
+
+test "with any leads, no readings make a value negative or the misfit undefined" (
+  readings: Readings,
+) {
+  points = readings.map(((at, reading)) => Point { line: 2, hz: at.hz, ohms: reading.ohms })
+  repeated = List.filled_by(6, i => points[i % points.size])
+  fit = fitted_with_leads("p(Rb,C)-W", repeated, each(0.0, 4.0, 1e30))
+  expect fit.misfit.is_finite() and fit.values.all(value => value.amount >= 0)
 }

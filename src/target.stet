@@ -1,7 +1,9 @@
 // The used points of a sweep, in the form that the fit works with.
 import math { tau }
 import random
-import ./complex { Complex }
+import ./complex { Complex, one }
+import ./elements { Value }
+import ./leads { Leads }
 import ./least_squares { Bounds, Residuals, Solution }
 import ./model { Model }
 import ./sweep { Point }
@@ -9,10 +11,12 @@ import ./sweep { Point }
 pub type Target {
   pub readonly points: List<Point>,
   pub readonly w0: F64,  // The angular frequency at the middle of the sweep, on a log scale.
-  ratios: List<F64>,     // Each point's w/w0.
-  weights: List<F64>,    // Each point's 1/|Z|, so that large impedances don't drown out the rest.
-  leads: List<F64>,      // What one henry in series would add to the weighted parts.
-  max_henries: F64 = 0,  // The most that a fit may put down to the leads.
+  pub readonly leads: Leads?,
+  cell_ohms: List<Complex>,  // Each point's impedance, less the leads' resistance.
+  ratios: List<F64>,  // Each point's w/w0.
+  weights: List<F64>,  // Each point's measured 1/|Z|, so that large ones don't drown out the rest.
+  per_henry: List<F64>,  // What one henry in series would add to the weighted parts.
+  max_henries: F64,  // The most that a fit may put down to the leads.
   levels: Bounds,
   times: Bounds,
 }
@@ -31,8 +35,9 @@ const diffusion_ends = [1.0, 10.0]
 // The most inductance that the leads are taken to have, which is that of about ten meters of wire.
 const max_lead_henries = 1e-5
 
-// The points are in order, from the highest frequency down.
-pub fn Target.new(points: [Point]) -> Target {
+// The points are in order, from the highest frequency down. With leads, a model is fitted in series
+// with their resistance, and with whatever inductance suits it best.
+pub fn Target.new(points: [Point], leads: Leads? = none) -> Target {
   require not points.is_empty()
 
   frequencies = extent(points.map(point => point.hz.ln()))
@@ -42,16 +47,26 @@ pub fn Target.new(points: [Point]) -> Target {
   Target {
     points,
     w0: tau * middle_hz,
+    leads,
+    cell_ohms: points.map(point => point.ohms - one * (leads?.ohms_at(point.hz) else 0)),
     ratios: points.map(point => point.hz / middle_hz),
     weights: points.map(point => 1 / point.ohms.abs()),
-    leads: points.flat_map(point => [0.0, tau * point.hz / point.ohms.abs()]),
+    per_henry: points.flat_map(point => [0.0, tau * point.hz / point.ohms.abs()]),
+    max_henries: if leads is none { 0 } else { max_lead_henries },
     levels: Bounds { low: sizes.low - margin, high: sizes.high + margin },
     times: Bounds { low: -margin, high: margin },
   }
 }
 
-// A fit to this target also gets whatever inductance in the leads suits it best.
+// A fit to this target gets whatever inductance suits it best, though the user gave no leads.
 pub fn Target.with_leads(self) -> Target { Target { ..self, max_henries: max_lead_henries } }
+
+// Counts the parameters of a fit. The inductance of leads that the user gave is one more.
+pub fn count_fitted(model: Model, leads: Leads?) -> Size {
+  model.parameter_count() + if leads is none { 0 } else { 1 }
+}
+
+pub fn Target.parameter_count(self, model: Model) -> Size { count_fitted(model, @leads) }
 
 fn extent(numbers: [F64]) -> Bounds {
   var bounds = Bounds { low: F64.infinity(), high: -F64.infinity() }
@@ -134,6 +149,15 @@ pub fn Target.leftovers(self, model: Model, parameters: [F64]) -> List<Complex> 
   List.filled_by(@points.size, i => -Complex { re: parts[2 * i], im: parts[2 * i + 1] })
 }
 
+// Returns the model's values, and then the inductance of any leads that the user gave.
+pub fn Target.values(self, model: Model, parameters: [F64]) -> List<Value> {
+  values = model.values(parameters, @w0)
+  if @leads is none { return values }
+
+  henries = @henries_to_cancel(@bare_residuals(model, parameters).values).clamp(0, @max_henries)
+  values + [elements.inductance("leads.L", henries)]
+}
+
 fn Target.weighted_parts(self, ohms: [Complex]) -> List<F64> {
   var parts = List.filled(2 * ohms.size, 0.0)
   for i, z in ohms {
@@ -150,15 +174,19 @@ pub fn Target.descend(self, model: Model, start: [F64], bounds: [Bounds]) -> Sol
 }
 
 fn Target.residuals(self, model: Model, parameters: [F64]) -> Residuals {
+  var residuals = @bare_residuals(model, parameters)
+  if @max_henries > 0 { @add_leads(edit residuals) }
+  residuals
+}
+
+// The residuals before any inductance is added.
+fn Target.bare_residuals(self, model: Model, parameters: [F64]) -> Residuals {
   response = model.response(parameters, @ratios)
-  errors = List.filled_by(@points.size, i => response.ohms[i] - @points[i].ohms)
-  var residuals = Residuals {
+  errors = List.filled_by(@points.size, i => response.ohms[i] - @cell_ohms[i])
+  Residuals {
     values: @weighted_parts(errors),
     slopes: response.slopes.map(slopes => @weighted_parts(slopes)),
   }
-
-  if @max_henries > 0 { @add_leads(edit residuals) }
-  residuals
 }
 
 // Adds the inductance that fits best. The residuals are linear in it, so it needs no search.
@@ -173,9 +201,9 @@ fn Target.add_leads(self, edit residuals: Residuals) {
 }
 
 fn Target.henries_to_cancel(self, parts: [F64]) -> F64 {
-  -math.dot(parts, @leads) / math.dot(@leads, @leads)
+  -math.dot(parts, @per_henry) / math.dot(@per_henry, @per_henry)
 }
 
 fn Target.add_inductance(self, edit parts: [F64], henries: F64) {
-  for i, part in @leads { parts[i] += part * henries }
+  for i, part in @per_henry { parts[i] += part * henries }
 }
