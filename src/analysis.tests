@@ -191,3 +191,49 @@ test "with readings that are all off by up to 0.1%, an answer is right, however 
   if reported is some(value) { expect is_right(value, 50) }
   if scan.top_hz == 100 { expect reported is not none }
 }
+
+// Leaves out the readings that the command would if it were given leads, and fits the rest.
+fn analysis_with(leads: Leads, points: [Point], circuit: Str) -> Analysis {
+  text = cells.as_csv(points)
+  measured = sweep.read(text.lines(), Filter { inductive: :within_leads, slack: limits.max_misfit })
+  analyze(measured, [Model.parse(circuit)], cell, limits, leads)
+}
+
+test "with the leads taken out, an answer is right, and a whole arc gets one" {
+  set_time_limit(120s)
+  seed = u64(each(1..=60))
+  var rng = random.new(seed)
+  (lead_ohms, henries) = (rng.float(), 1e-7 * F64(100).pow(rng.float()))
+  bulk_ohms = F64(10).pow(rng.float())
+  arc_ohms = bulk_ohms * (0.5 + 2 * rng.float())
+  arc_hz = 1e3 * F64(10_000).pow(rng.float())
+  points = Scan { top_hz: 1e6, noise: 0.002, seed }.measure(w => {
+    resistor(lead_ohms + bulk_ohms)
+      + inductor(henries, w)
+      + parallel(resistor(arc_ohms), capacitor(1 / (tau * arc_hz * arc_ohms), w))
+  })
+
+  outcome = analysis_with(Leads.constant(lead_ohms, 0), points, "Rb-p(R1,C1)")
+  if outcome is :fitted(_, :determined(_, reported)) { expect is_right(reported, bulk_ohms) }
+  if arc_hz <= 1e4 { expect outcome.has_conductivity() }
+}
+
+test "with leads and either sign, an answer is right" {
+  set_time_limit(120s)
+  (sign, arc_ohms, arc_hz) = (each(1.0, -1.0), each(0.5, 15.0), each(100.0, 3e3, 3e4))
+  points = Scan { decades: 7, per_decade: 5, noise: 0.003 }.measure(w => {
+    resistor(0.3 + 2)
+      + inductor(1e-6, w)
+      + parallel(resistor(arc_ohms), capacitor(sign / (tau * arc_hz * arc_ohms), w))
+  })
+
+  circuit = each("Rb", "p(Rb,C)", "Rb-p(R1,C1)")
+  outcome = analysis_with(Leads.constant(0.3, 0), points, circuit)
+  if outcome is :fitted(_, :determined(_, reported)) { expect is_right(reported, 2) }
+  if sign > 0 and circuit == "Rb-p(R1,C1)" { expect outcome.has_conductivity() }
+}
+
+test "readings that are more inductive than any leads can make a sweep unfit" {
+  points = Scan { top_hz: 100 }.measure(w => resistor(2) + capacitor(-1e-2, w))
+  expect analysis_with(Leads.constant(0.3, 0), points, "Rb") is :not_fitted(:mostly_unphysical)
+}

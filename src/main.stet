@@ -94,14 +94,14 @@ fn run(options: Options) -> (Text, u8) {
   // The report and the exit code are both of the one analysis.
   claim analysis.analyze.calls.size <= 1
   claim if succeeds {
-    any analysis.analyze(measured, _, _, limits) returned outcome {
+    any analysis.analyze(measured, _, _, limits, _) returned outcome {
       result.0 == report.text(measured, outcome, limits)
         and result.1 == if outcome is :fitted(_, :determined(_, _)) { 0 } else { 1 }
     }
   }
 
   // That's of the user's own cell, limits and candidates, and of the sweep as it was read.
-  claim before analysis.analyze(measured, models, cell, limits) {
+  claim before analysis.analyze(measured, models, cell, limits, _) {
     cell.gap_cm == options.gap_cm
       and cell.area_cm2 == options.area_cm2
       and limits.max_misfit == options.max_misfit / 100

@@ -1,10 +1,14 @@
 // Reads a frequency sweep, and decides which of its lines can be used.
 import csv
+import math { tau }
 import ./complex { Complex }
 
 // Instruments write numbers such as 9.9e37 for an overload, and no real reading is near these
 // limits. Within them, products and ratios of readings can't overflow.
 pub type Magnitude = F64 where 1e-30 <= it <= 1e30
+
+// The most inductance that the leads are taken to have, which is that of about ten meters of wire.
+pub const max_lead_henries = 1e-5
 
 // Lines are numbered from 1, as in an editor.
 pub data Point { line: Int, hz: Magnitude, ohms: Complex }
@@ -19,14 +23,21 @@ pub table Reason | message: Str {
   below_window   | "below --min-hz"
   above_window   | "above --max-hz"
   inductive      | "inductive, which no resistive or capacitive element is"
+  beyond_leads   | "more inductive than any leads"
   negative_real  | "a negative real part, which no passive cell has"
 }
+
+pub fn Reason.is_inductive(self) -> Bool { self is :inductive | :beyond_leads }
+
+// Which inductive readings can be used.
+pub type Inductive = refused | within_leads
 
 // Says which readings are wanted.
 pub data Filter {
   min_hz: F64? = none,
   max_hz: F64? = none,
   skipped_lines: List<Int> = [],
+  inductive: Inductive = :refused,
   // How far noise may push a reading beyond what a model can produce, as a fraction of its |Z|.
   slack: F64 = 0,
 }
@@ -108,7 +119,13 @@ fn Filter.objection(self, hz: F64, ohms: Complex) -> Reason? {
   if @min_hz is some(lowest) and hz < lowest { return :below_window }
   if @max_hz is some(highest) and hz > highest { return :above_window }
   size = Magnitude.of(ohms.abs()) else return :bad_impedance
-  if ohms.im > @slack * size { return :inductive }
+  match @inductive {
+    :refused => if ohms.im > @slack * size { return :inductive }
+    :within_leads => if ohms.im - tau * hz * max_lead_henries > @slack * size {
+      return :beyond_leads
+    }
+  }
+
   if -ohms.re > @slack * size { return :negative_real }
   none
 }
@@ -229,7 +246,9 @@ spec fn applies(reason: Reason, line: Int, hz: F64, ohms: Complex, filter: Filte
     :bad_impedance => not (1e-30 <= size <= 1e30)
     :below_window => filter.min_hz is some(lowest) and hz < lowest
     :above_window => filter.max_hz is some(highest) and hz > highest
-    :inductive => ohms.im > filter.slack * size
+    :inductive => filter.inductive is :refused and ohms.im > filter.slack * size
+    :beyond_leads =>
+      filter.inductive is :within_leads and ohms.im - tau * hz * 1e-5 > filter.slack * size
     :negative_real => -ohms.re > filter.slack * size
   }
 }

@@ -46,6 +46,14 @@ test "a reading that only noise has made unphysical is kept" {
   expect reason_for("10,-2.1,-100", filter) == :negative_real
 }
 
+test "with leads, a reading may be as inductive as 10 microhenries and the noise, and no more" {
+  // They have 62.83 ohms at 1 MHz, and 2% of this |Z| is 2.39.
+  filter = Filter { inductive: :within_leads, slack: 0.02 }
+  expect reason_for(each("1e6,100,65.2", "10,100,1.9"), filter) is none
+  expect reason_for(each("1e6,100,65.3", "10,100,2.1"), filter) == :beyond_leads
+  expect reason_for("1e6,-2,50", filter) == :negative_real
+}
+
 test "a stray quote spoils only its own line" {
   sweep = read([header, "1,\"5,-2", "2,5,-2", "3,5\",-2"], Filter {})
   expect sweep.used.map(point => point.line) == [3]

@@ -6,7 +6,7 @@ import ./elements { Value }
 import ./leads { Leads }
 import ./least_squares { Bounds, Residuals, Solution }
 import ./model { Model }
-import ./sweep { Point }
+import ./sweep { Point, max_lead_henries }
 
 pub type Target {
   pub readonly points: List<Point>,
@@ -31,9 +31,6 @@ const fast_reach = 5.0
 // Values of w * time constant: where finite diffusion meets its boundary, and where it's still
 // within about 2% of semi-infinite.
 const diffusion_ends = [1.0, 10.0]
-
-// The most inductance that the leads are taken to have, which is that of about ten meters of wire.
-const max_lead_henries = 1e-5
 
 // The points are in order, from the highest frequency down. With leads, a model is fitted in series
 // with their resistance, and with whatever inductance suits it best.

@@ -1,6 +1,7 @@
 // Chooses among the fitted models, and decides whether the conductivity may be reported.
 import ./elements { Amount }
 import ./fit { Fit }
+import ./leads { Leads }
 import ./sweep { LeftOut, Magnitude }
 
 pub data Cell { gap_cm: Magnitude, area_cm2: Magnitude }
@@ -58,18 +59,25 @@ fn find_dispute(fits: [Fit], cell: Cell, limits: Limits) -> (Size, Size)? {
   none
 }
 
-// The real part of an inductive reading is still the cell's own, whether the leads or a wrong sign
-// made it inductive. If that's well below Rb, the fit has counted an arc as electrolyte. A real
-// part that's negative is no cell's, so it shows nothing.
-fn contradicts(entry: LeftOut, fit: Fit, limits: Limits) -> Bool {
-  if entry.reason != :inductive { return false }
+// The real part of an inductive reading, less the leads' resistance, is still the cell's own,
+// whatever made it inductive. If that's well below Rb, the fit has counted an arc as electrolyte. A
+// real part that's negative is no cell's, so it shows nothing.
+fn contradicts(entry: LeftOut, fit: Fit, limits: Limits, leads: Leads?) -> Bool {
+  if not entry.reason.is_inductive() { return false }
 
-  ohms = entry.ohms else return false
-  with_noise = ohms.re + limits.max_misfit * ohms.abs()
+  (some(hz), some(ohms)) = (entry.hz, entry.ohms) else return false
+  cell_ohms = if leads is some(known) { ohms.re - known.ohms_at(hz) } else { ohms.re }
+  with_noise = cell_ohms + limits.max_misfit * ohms.abs()
   with_noise >= 0 and with_noise * (1 + limits.tolerance) < fit.bulk_ohms
 }
 
-pub fn decide(fits: [Fit], left_out: [LeftOut], cell: Cell, limits: Limits) -> Verdict {
+pub fn decide(
+  fits: [Fit],
+  left_out: [LeftOut],
+  cell: Cell,
+  limits: Limits,
+  leads: Leads? = none,
+) -> Verdict {
   require not fits.is_empty()
 
   claim (result is :determined(_, _))
@@ -78,7 +86,7 @@ pub fn decide(fits: [Fit], left_out: [LeftOut], cell: Cell, limits: Limits) -> V
       and fits.all(fit => fit.misfit > limits.max_misfit or fit.rival_ohms is none)
       and every i, fit in fits {
         if is_simplest_adequate(fits, limits, i) {
-          left_out.all(entry => not is_inductive_below(entry, fit.bulk_ohms, limits))
+          left_out.all(entry => not is_inductive_below(entry, fit.bulk_ohms, limits, leads))
         }
       })
 
@@ -96,7 +104,7 @@ pub fn decide(fits: [Fit], left_out: [LeftOut], cell: Cell, limits: Limits) -> V
     :none_adequate(closest) =>
       closest < fits.size and fits.all(fit => fits[closest].misfit <= fit.misfit)
     :contradicted(chosen, line) => left_out.any(entry => {
-      entry.line == line and is_inductive_below(entry, fits[chosen].bulk_ohms, limits)
+      entry.line == line and is_inductive_below(entry, fits[chosen].bulk_ohms, limits, leads)
     })
     :disputed(_, first, second) => are_in_dispute(fits, cell, limits, first, second)
     :ambiguous(_, culprit, rival_ohms) => culprit < fits.size
@@ -120,7 +128,7 @@ pub fn decide(fits: [Fit], left_out: [LeftOut], cell: Cell, limits: Limits) -> V
   chosen = simplest_adequate(fits, limits)
     else return :none_adequate(fits.find_min_by(fit => fit.misfit) else panic("there's a fit"))
 
-  if left_out.first_where(entry => contradicts(entry, fits[chosen], limits)) is some(entry) {
+  if left_out.first_where(entry => contradicts(entry, fits[chosen], limits, leads)) is some(entry) {
     return :contradicted(chosen, entry.line)
   }
 
@@ -156,9 +164,11 @@ spec fn is_simplest_adequate(fits: [Fit], limits: Limits, chosen: Int) -> Bool {
   }
 }
 
-spec fn is_inductive_below(entry: LeftOut, bulk_ohms: F64, limits: Limits) -> Bool {
-  (:inductive, some(ohms)) = (entry.reason, entry.ohms) else return false
-  highest_real = ohms.re + limits.max_misfit * ohms.re.hypot(ohms.im)
+spec fn is_inductive_below(entry: LeftOut, bulk_ohms: F64, limits: Limits, leads: Leads?) -> Bool {
+  (:inductive | :beyond_leads, some(hz), some(ohms)) =
+    (entry.reason, entry.hz, entry.ohms) else return false
+  real = if leads is some(known) { ohms.re - known.ohms_at(hz) } else { ohms.re }
+  highest_real = real + limits.max_misfit * ohms.re.hypot(ohms.im)
   highest_real >= 0 and bulk_ohms > highest_real * (1 + limits.tolerance)
 }
 

@@ -62,3 +62,15 @@ test "a reading that's impossible, or that the user left out, shows nothing abou
 
   expect decide([fit_with(2, 0.01, 50)], [entry], cell, limits) == :determined(0, 0.005)
 }
+
+test "the leads' resistance comes off an inductive reading's real part, and not off its |Z|" {
+  // Of its real part, 20 is the cell's. Its |Z| is 50, so that may really be 21.
+  left_out = [LeftOut { ..inductive(2, 30, 40), reason: :beyond_leads }]
+  leads = Leads.constant(10, 0)
+  expect decide([fit_with(2, 0.01, 26.2)], left_out, cell, limits, leads) is :determined(0, _)
+  expect decide([fit_with(2, 0.01, 26.3)], left_out, cell, limits, leads) == :contradicted(0, 2)
+
+  // What's left of it here is negative.
+  expect decide([fit_with(2, 0.01, 50)], left_out, cell, limits, Leads.constant(32, 0))
+    is :determined(0, _)
+}
