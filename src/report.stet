@@ -65,6 +65,10 @@ fn headline(fits: [Fit], verdict: Verdict, limits: Limits) -> Text {
       "line {line} is inductive, and its real part is well below the "
         + "fitted Rb of {significant(fits[chosen].bulk_ohms)} ohm, so check the signs and the leads"
     )
+    :doubtful(chosen, doubt) => withheld(
+      "the leads may be off by {significant(doubt)} ohm, "
+        + "which is too much for an Rb of {significant(fits[chosen].bulk_ohms)} ohm"
+    )
     :disputed(_, first, second) => withheld(
       "{fits[first].name} and {fits[second].name} are both adequate, "
         + "but disagree about it by more than {percent(limits.tolerance)}"
@@ -80,7 +84,11 @@ fn headline(fits: [Fit], verdict: Verdict, limits: Limits) -> Text {
 fn featured(verdict: Verdict) -> (Str, Size) {
   match verdict {
     :none_adequate(closest) => ("Closest model, which isn't adequate", closest)
-    :determined(i, _) | :contradicted(i, _) | :disputed(i, _, _) | :ambiguous(i, _, _) => {
+    :determined(i, _)
+        | :contradicted(i, _)
+        | :doubtful(i, _)
+        | :disputed(i, _, _)
+        | :ambiguous(i, _, _) => {
       ("Simplest adequate model", i)
     }
   }
@@ -172,6 +180,7 @@ spec fn is_featured(fit: Fit, analysis: Analysis) -> Bool {
     :determined(i, _)
       | :none_adequate(i)
       | :contradicted(i, _)
+      | :doubtful(i, _)
       | :disputed(i, _, _)
       | :ambiguous(i, _, _) => i < fits.size and identical(fit, fits[i])
   }

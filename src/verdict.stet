@@ -14,6 +14,7 @@ pub type Verdict =
   | determined(chosen: Size, siemens_per_cm: F64)
   | none_adequate(closest: Size)
   | contradicted(chosen: Size, line: Int)
+  | doubtful(chosen: Size, doubt: Amount)
   | disputed(chosen: Size, first: Size, second: Size)
   | ambiguous(chosen: Size, culprit: Size, rival_ohms: Amount)
 
@@ -71,6 +72,12 @@ fn contradicts(entry: LeftOut, fit: Fit, limits: Limits, leads: Leads?) -> Bool 
   with_noise >= 0 and with_noise * (1 + limits.tolerance) < fit.bulk_ohms
 }
 
+// If the leads have more resistance than was thought, Rb is that much less. That moves the
+// conductivity further than an error the other way does.
+fn is_lost_in_doubt(fit: Fit, doubt: Amount, limits: Limits) -> Bool {
+  (fit.bulk_ohms - doubt) * (1 + limits.tolerance) < fit.bulk_ohms
+}
+
 pub fn decide(
   fits: [Fit],
   left_out: [LeftOut],
@@ -87,14 +94,17 @@ pub fn decide(
       and every i, fit in fits {
         if is_simplest_adequate(fits, limits, i) {
           left_out.all(entry => not is_inductive_below(entry, fit.bulk_ohms, limits, leads))
+            and not is_doubt_too_large(fit, limits, leads)
         }
       })
 
   claim match result {
     :determined(chosen, conductivity) => is_simplest_adequate(fits, limits, chosen)
       and identical(conductivity, conductivity_by(fits[chosen], cell))
-    :contradicted(chosen, _) | :disputed(chosen, _, _) | :ambiguous(chosen, _, _) =>
-      is_simplest_adequate(fits, limits, chosen)
+    :contradicted(chosen, _)
+      | :doubtful(chosen, _)
+      | :disputed(chosen, _, _)
+      | :ambiguous(chosen, _, _) => is_simplest_adequate(fits, limits, chosen)
     :none_adequate(_) => fits.all(fit => fit.misfit > limits.max_misfit)
   }
 
@@ -106,10 +116,21 @@ pub fn decide(
     :contradicted(chosen, line) => left_out.any(entry => {
       entry.line == line and is_inductive_below(entry, fits[chosen].bulk_ohms, limits, leads)
     })
+    :doubtful(chosen, doubt) =>
+      leads?.doubt == doubt and is_doubt_too_large(fits[chosen], limits, leads)
     :disputed(_, first, second) => are_in_dispute(fits, cell, limits, first, second)
     :ambiguous(_, culprit, rival_ohms) => culprit < fits.size
       and fits[culprit].misfit <= limits.max_misfit
       and fits[culprit].rival_ohms == rival_ohms
+  }
+
+  // An inductive line is named before the doubt, and the doubt before a dispute or a rival.
+  claim if result is :doubtful(chosen, _) {
+    left_out.all(entry => not is_inductive_below(entry, fits[chosen].bulk_ohms, limits, leads))
+  }
+
+  claim if result is :disputed(chosen, _, _) | :ambiguous(chosen, _, _) {
+    not is_doubt_too_large(fits[chosen], limits, leads)
   }
 
   // Nobody is told that a model disagrees with itself.
@@ -130,6 +151,10 @@ pub fn decide(
 
   if left_out.first_where(entry => contradicts(entry, fits[chosen], limits, leads)) is some(entry) {
     return :contradicted(chosen, entry.line)
+  }
+
+  if leads?.doubt is some(doubt) and is_lost_in_doubt(fits[chosen], doubt, limits) {
+    return :doubtful(chosen, doubt)
   }
 
   if find_dispute(fits, cell, limits) is some((first, second)) {
@@ -170,6 +195,10 @@ spec fn is_inductive_below(entry: LeftOut, bulk_ohms: F64, limits: Limits, leads
   real = if leads is some(known) { ohms.re - known.ohms_at(hz) } else { ohms.re }
   highest_real = real + limits.max_misfit * ohms.re.hypot(ohms.im)
   highest_real >= 0 and bulk_ohms > highest_real * (1 + limits.tolerance)
+}
+
+spec fn is_doubt_too_large(fit: Fit, limits: Limits, leads: Leads?) -> Bool {
+  leads is some(known) and fit.bulk_ohms > (fit.bulk_ohms - known.doubt) * (1 + limits.tolerance)
 }
 
 spec fn are_in_dispute(fits: [Fit], cell: Cell, limits: Limits, first: Int, second: Int) -> Bool {

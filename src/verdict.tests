@@ -74,3 +74,22 @@ test "the leads' resistance comes off an inductive reading's real part, and not 
   expect decide([fit_with(2, 0.01, 50)], left_out, cell, limits, Leads.constant(32, 0))
     is :determined(0, _)
 }
+
+test "the doubt may move the chosen model's conductivity by the tolerance, and no more" {
+  // With 1 ohm less, an Rb of 5 would give a quarter more. The larger model's Rb doesn't count.
+  leads = Leads.constant(4, 0.25)
+  larger = fit_with(3, 0.01, 4.5)
+  expect decide([larger, fit_with(2, 0.01, 5)], [], cell, limits, leads) == :determined(1, 0.05)
+  expect decide([larger, fit_with(2, 0.01, each(4.999, 1.0, 0.0))], [], cell, limits, leads)
+    == :doubtful(1, 1)
+}
+
+test "the doubt comes after a bad fit and an inductive line, and before a dispute and a rival" {
+  (large, small) = (Leads.constant(20, 1), Leads.constant(20, 0.1))
+  fits = [Fit { ..fit_with(2, 0.01, 50), rival_ohms: 30 }, fit_with(3, 0.01, 80)]
+  expect decide([fit_with(2, 0.5, 50)], [], cell, limits, large) == :none_adequate(0)
+  expect decide(fits, [inductive(7, 30, 40)], cell, limits, large) == :contradicted(0, 7)
+  expect decide(fits, [], cell, limits, large) == :doubtful(0, 20)
+  expect decide(fits, [], cell, limits, small) == :disputed(0, 0, 1)
+  expect decide(fits[..1], [], cell, limits, small) == :ambiguous(0, 0, 30)
+}
