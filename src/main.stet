@@ -3,12 +3,15 @@ import cli
 import io
 import system
 import ./analysis
+import ./leads { Leads }
 import ./model { Model }
 import ./report
 import ./sweep { Filter, Magnitude }
 import ./verdict { Cell, Limits }
 
 type Percent = F64 where 0 < it <= 100, "must be above 0 and at most 100"
+type ErrorPercent = F64 where 0 <= it <= 100, "must be from 0 to 100"
+type Ohms = F64 where 0 <= it <= 1e30, "must be from 0 to 1e30"
 type Circuits = List<Text> where it.size > 0, "is needed at least once"
 
 // Fits circuit models to an impedance sweep, and reports the electrolyte's conductivity.
@@ -22,7 +25,13 @@ data Options {
   min_hz: Magnitude?,  // leave out lower frequencies
   max_hz: Magnitude?,  // leave out higher frequencies
   skip_lines: List<Int>,  // leave out this line of the sweep
-} where is_ordered(min_hz, max_hz), "--min-hz is above --max-hz"
+  lead_ohms: Ohms?,  // the leads' resistance, to take out of the answer
+  lead_error: ErrorPercent?,  // how far the leads' resistance may be off (default: 10)
+}
+  where is_ordered(min_hz, max_hz), "--min-hz is above --max-hz",
+    lead_error is none or lead_ohms is not none, "--lead-error needs --lead-ohms"
+
+const default_lead_error = 10.0
 
 Options is cli.Cli {
   sweep as "SWEEP",
@@ -33,7 +42,9 @@ Options is cli.Cli {
   max_misfit as "--max-misfit PERCENT",
   min_hz as "--min-hz HZ",
   max_hz as "--max-hz HZ",
-  skip_lines as "--skip-line LINE"
+  skip_lines as "--skip-line LINE",
+  lead_ohms as "--lead-ohms OHMS",
+  lead_error as "--lead-error PERCENT"
 }
 
 fn is_ordered(min_hz: Magnitude?, max_hz: Magnitude?) -> Bool {
@@ -53,12 +64,25 @@ fn parse_model(text: Str) -> Model {
   }
 }
 
-fn read_sweep(options: Options, limits: Limits) -> sweep.Sweep {
+fn read_leads(options: Options) -> Leads? {
+  // The leads are the user's own, and there are none unless the user gave them.
+  claim (result is none) == (options.lead_ohms is none)
+  claim if result is some(leads) {
+    options.lead_ohms == leads.ohms
+      and leads.doubt == leads.ohms * ((options.lead_error else 10) / 100)
+  }
+
+  error = (options.lead_error else default_lead_error) / 100
+  Leads.constant(try options.lead_ohms, error)
+}
+
+fn read_sweep(options: Options, limits: Limits, leads: Leads?) -> sweep.Sweep {
   // All of the input is read, and filtered as the user asked.
   claim before sweep.read(lines, filter) {
     identical(filter.min_hz, options.min_hz)
       and identical(filter.max_hz, options.max_hz)
       and filter.skipped_lines == options.skip_lines
+      and filter.inductive == (if leads is none { :refused } else { :within_leads })
       and filter.slack == limits.max_misfit
       and any io.Reader.read_all(_) returned input {
         lines == input.utf8_lossy().replace("\r\n", "\n").replace("\r", "\n").lines()
@@ -73,6 +97,7 @@ fn read_sweep(options: Options, limits: Limits) -> sweep.Sweep {
     min_hz: options.min_hz,
     max_hz: options.max_hz,
     skipped_lines: options.skip_lines,
+    inductive: if leads is none { :refused } else { :within_leads },
     slack: limits.max_misfit,
   }
 
@@ -94,30 +119,34 @@ fn run(options: Options) -> (Text, u8) {
   // The report and the exit code are both of the one analysis.
   claim analysis.analyze.calls.size <= 1
   claim if succeeds {
-    any analysis.analyze(measured, _, _, limits, _) returned outcome {
-      result.0 == report.text(measured, outcome, limits)
+    any analysis.analyze(measured, _, _, limits, leads) returned outcome {
+      result.0 == report.text(measured, outcome, limits, leads)
         and result.1 == if outcome is :fitted(_, :determined(_, _)) { 0 } else { 1 }
     }
   }
 
-  // That's of the user's own cell, limits and candidates, and of the sweep as it was read.
-  claim before analysis.analyze(measured, models, cell, limits, _) {
+  // That's of the user's own cell, limits, candidates and leads, and of the sweep as it was read.
+  claim before analysis.analyze(measured, models, cell, limits, leads) {
     cell.gap_cm == options.gap_cm
       and cell.area_cm2 == options.area_cm2
       and limits.max_misfit == options.max_misfit / 100
       and limits.tolerance == options.tolerance / 100
       and models.size == options.models.size
       and (every i, model in models { Model.parse(options.models[i]) returns model })
+      and (any read_leads(given) returned known {
+        identical(given, options) and identical(leads, known)
+      })
       and any sweep.read(_, _) returned all_read { identical(measured, all_read) }
   }
 
   cell = Cell { gap_cm: options.gap_cm, area_cm2: options.area_cm2 }
   limits = Limits { max_misfit: options.max_misfit / 100, tolerance: options.tolerance / 100 }
   models = options.models.map(text => parse_model(text))
-  measured = read_sweep(options, limits)
-  outcome = analysis.analyze(measured, models, cell, limits)
+  leads = read_leads(options)
+  measured = read_sweep(options, limits, leads)
+  outcome = analysis.analyze(measured, models, cell, limits, leads)
   code = if outcome.has_conductivity() { reported } else { withheld }
-  (report.text(measured, outcome, limits), code)
+  (report.text(measured, outcome, limits, leads), code)
 }
 
 fn main() -> u8 {

@@ -297,11 +297,191 @@ test "options that make no sense are refused" with scenarios {
       "{cell} -m Rb --max-misfit 0",
       "{cell} -m Rb --max-misfit nan",
       "{cell} -m Rb --tolerance -1",
+      "{cell} -m Rb --lead-ohms -0.1",
+      "{cell} -m Rb --lead-ohms 1.1e30",
+      "{cell} -m Rb --lead-ohms nan",
+      "{cell} -m Rb --lead-ohms 1 --lead-error -1",
+      "{cell} -m Rb --lead-ohms 1 --lead-error 100.1",
+      "{cell} -m Rb --lead-error 10",
       "--gap-cm 1 --area-cm2 0 -m Rb",
       "--gap-cm 1 -m Rb",
       cell,
     )
 
     expect run_command("rough.csv {options}").exit_code == 2
+  })
+}
+
+const coin = "--gap-cm 0.0025 --area-cm2 2"
+
+const long_cables = """
+  frequency_hz,real_ohm,imag_ohm
+  1000000,1.0178,18.822
+  300000,0.9961,5.6517
+  100000,0.99785,1.8689
+  30000,1.0002,0.5115
+  10000,0.99869,0.029535
+  3000,1.0011,-0.47468
+  1000,0.99938,-1.5696
+  300,0.99699,-5.3023
+  100,1.0383,-15.938
+  """
+
+test "leads with no resistance still have their inductance fitted" with scenarios {
+  with_tool(() => {
+    outcome = run_command("- {coin} -m Rb-C --lead-ohms 0", input: long_cables)
+    expect outcome.exit_code == 0
+    expect outcome.stdout == """
+      Conductivity: 1.250 mS/cm
+
+      Leads: 0 ohm, give or take 0
+
+      Models, which are adequate up to a misfit of 2.00%:
+        model  parameters  misfit  adequate  Rb (ohm)
+        Rb-C            3   0.14%  yes         0.9997
+
+      Simplest adequate model: Rb-C
+        Rb         0.9997  ohm
+        C        9.997e-5  F
+        leads.L  2.999e-6  H
+
+      Leftover errors (measured - fitted) / |Z|, at worst 0.27% on line 10:
+        line       Hz    real  imaginary
+           2  1000000   0.10%     -0.09%
+           3   300000  -0.06%      0.08%
+           4   100000  -0.09%      0.04%
+           5    30000   0.04%     -0.06%
+           6    10000  -0.10%      0.03%
+           7     3000   0.13%     -0.05%
+           8     1000  -0.02%      0.19%
+           9      300  -0.05%     -0.02%
+          10      100   0.24%     -0.12%
+
+      Frequencies: 9 used, 0 left out
+
+      """
+  })
+}
+
+const half_ohm = """
+  frequency_hz,real_ohm,imag_ohm
+  1000000,0.80758,3.1379
+  300000,0.80049,0.93735
+  100000,0.80071,0.29705
+  30000,0.79967,0.040594
+  10000,0.79913,-0.12842
+  3000,0.79951,-0.52137
+  1000,0.79839,-1.5877
+  300,0.79706,-5.3214
+  100,0.81897,-15.921
+  """
+
+test "a cell that's small beside the doubt in its leads gets no conductivity" with scenarios {
+  with_tool(() => {
+    outcome = run_command("- {coin} -m Rb-C --lead-ohms 0.3", input: half_ohm)
+    expect outcome.exit_code == 1
+    expect outcome.stdout == """
+      Conductivity withheld: the leads may be off by 0.03000 ohm, which is too much for an Rb of 0.4999 ohm.
+
+      Leads: 0.3000 ohm, give or take 0.03000
+
+      Models, which are adequate up to a misfit of 2.00%:
+        model  parameters  misfit  adequate  Rb (ohm)
+        Rb-C            3   0.15%  yes         0.4999
+
+      Simplest adequate model: Rb-C
+        Rb         0.4999  ohm
+        C        9.989e-5  F
+        leads.L  4.997e-7  H
+
+      Leftover errors (measured - fitted) / |Z|, at worst 0.24% on line 2:
+        line       Hz    real  imaginary
+           2  1000000   0.24%      0.00%
+           3   300000   0.05%      0.07%
+           4   100000   0.10%     -0.11%
+           5    30000  -0.02%     -0.06%
+           6    10000  -0.09%     -0.06%
+           7     3000  -0.04%      0.03%
+           8     1000  -0.08%      0.14%
+           9      300  -0.05%     -0.21%
+          10      100   0.12%      0.08%
+
+      Frequencies: 9 used, 0 left out
+
+      """
+  })
+}
+
+const glitch = """
+  frequency_hz,real_ohm,imag_ohm
+  1000000,5.4898,6.2847
+  300000,5.5058,1.8767
+  100000,5.4926,0.61204
+  30000,5.5026,0.14149
+  10000,5.4933,-0.10343
+  3000,5.5039,-0.50905
+  1000,5.5088,-1.5796
+  300,5.4992,-5.3054
+  100,5.5433,-15.92
+  2000,5,2
+  """
+
+test "an inductive line is compared with Rb once the leads have come off it" with scenarios {
+  with_tool(() => {
+    outcome = run_command("- {coin} -m Rb-C --lead-ohms 0.5", input: glitch)
+    expect outcome.exit_code == 1
+    expect outcome.stdout == """
+      Conductivity withheld: line 11 is inductive, and its real part is well below the fitted Rb of 5.001 ohm, so check the signs and the leads.
+
+      Leads: 0.5000 ohm, give or take 0.05000
+
+      Models, which are adequate up to a misfit of 2.00%:
+        model  parameters  misfit  adequate  Rb (ohm)
+        Rb-C            3   0.15%  yes          5.001
+
+      Simplest adequate model: Rb-C
+        Rb          5.001  ohm
+        C        9.999e-5  F
+        leads.L  1.000e-6  H
+
+      Leftover errors (measured - fitted) / |Z|, at worst 0.25% on line 10:
+        line       Hz    real  imaginary
+           2  1000000  -0.13%      0.02%
+           3   300000   0.09%     -0.06%
+           4   100000  -0.15%     -0.01%
+           5    30000   0.03%      0.11%
+           6    10000  -0.14%     -0.13%
+           7     3000   0.06%      0.05%
+           8     1000   0.14%      0.10%
+           9      300  -0.02%     -0.02%
+          10      100   0.25%     -0.02%
+
+      Frequencies: 9 used, 1 left out
+        line    Hz  reason
+          11  2000  more inductive than any leads
+
+      """
+  })
+}
+
+test "the leads and their error may be at either end of their ranges" with scenarios {
+  with_tool(() => {
+    (options, exit_code, paragraph) = each(
+      ("--lead-ohms 0.3 --lead-error 0", 0, "Leads: 0.3000 ohm, give or take 0"),
+      ("--lead-ohms 0.3 --lead-error 100", 1, "Leads: 0.3000 ohm, give or take 0.3000"),
+      ("--lead-ohms 1e30", 1, "Leads: 1.000e30 ohm, give or take 1.000e29"),
+    )
+
+    outcome = run_command("- {coin} -m Rb-C {options}", input: half_ohm)
+    expect outcome.exit_code == exit_code and outcome.stdout.lines()[2] == paragraph
+  })
+}
+
+test "the leads' inductance takes one more frequency" with scenarios {
+  with_tool(() => {
+    expect headline(at_each_hertz(List.filled(3, resistor(51))), "-m Rb --lead-ohms 1")
+      == (0, "Conductivity: 5.000 mS/cm")
+    expect headline(at_each_hertz(List.filled(2, resistor(51))), "-m Rb --lead-ohms 1")
+      == (1, "Conductivity withheld: these models need at least 3 different usable frequencies.")
   })
 }

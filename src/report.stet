@@ -2,11 +2,12 @@
 import unicode
 import ./analysis { Analysis, Obstacle }
 import ./fit { Fit }
+import ./leads { Leads }
 import ./numbers { percent, significant }
 import ./sweep { LeftOut, Point, Sweep }
 import ./verdict { Limits, Verdict }
 
-pub fn text(sweep: Sweep, analysis: Analysis, limits: Limits) -> Text {
+pub fn text(sweep: Sweep, analysis: Analysis, limits: Limits, leads: Leads? = none) -> Text {
   // The first line gives the verdict's conductivity, or else says that it's withheld.
   claim if analysis is :fitted(_, :determined(_, siemens_per_cm)) {
     result.starts_with("Conductivity: {significant(siemens_per_cm * 1000)} mS/cm\n")
@@ -28,7 +29,7 @@ pub fn text(sweep: Sweep, analysis: Analysis, limits: Limits) -> Text {
   claim before values_section(_, fit) { is_featured(fit, analysis) }
   claim before leftovers_section(fit, _) { is_featured(fit, analysis) }
 
-  sections: List<Text> = match analysis {
+  var sections: List<Text> = match analysis {
     :not_fitted(obstacle) => [withheld(explain(obstacle)), used_section(sweep.used)]
     :fitted(fits, verdict) => {
       (title, shown) = featured(verdict)
@@ -40,6 +41,8 @@ pub fn text(sweep: Sweep, analysis: Analysis, limits: Limits) -> Text {
       ]
     }
   }
+
+  if leads is some(known) { sections.insert(1, leads_section(known)) }
 
   body = sections.join("\n")
   prove body.ends_with(sections[sections.size - 1])
@@ -96,6 +99,10 @@ fn featured(verdict: Verdict) -> (Str, Size) {
 
 fn indented_table(rows: [List<Text>], alignments: [unicode.Align]) -> Text {
   unicode.format_table(rows, alignments).lines().map(line => "  {line.trim_end()}\n").join("")
+}
+
+fn leads_section(leads: Leads) -> Text {
+  "Leads: {significant(leads.ohms)} ohm, give or take {significant(leads.doubt)}\n"
 }
 
 fn models_section(fits: [Fit], limits: Limits) -> Text {
