@@ -22,6 +22,7 @@ pub table Reason | message: Str {
   bad_impedance  | "the impedance is zero or out of range"
   below_window   | "below --min-hz"
   above_window   | "above --max-hz"
+  above_short    | "above the short's highest frequency"
   inductive      | "inductive, which no resistive or capacitive element is"
   beyond_leads   | "more inductive than any leads"
   negative_real  | "a negative real part, which no passive cell has"
@@ -30,12 +31,13 @@ pub table Reason | message: Str {
 pub fn Reason.is_inductive(self) -> Bool { self is :inductive | :beyond_leads }
 
 // Which inductive readings can be used.
-pub type Inductive = refused | within_leads
+pub type Inductive = refused | within_leads | unlimited
 
 // Says which readings are wanted.
 pub data Filter {
   min_hz: F64? = none,
   max_hz: F64? = none,
+  short_max_hz: F64? = none,
   skipped_lines: List<Int> = [],
   inductive: Inductive = :refused,
   // How far noise may push a reading beyond what a model can produce, as a fraction of its |Z|.
@@ -118,8 +120,10 @@ fn Filter.objection(self, hz: F64, ohms: Complex) -> Reason? {
   if Magnitude.of(hz) is none { return :bad_frequency }
   if @min_hz is some(lowest) and hz < lowest { return :below_window }
   if @max_hz is some(highest) and hz > highest { return :above_window }
+  if @short_max_hz is some(highest) and hz > highest { return :above_short }
   size = Magnitude.of(ohms.abs()) else return :bad_impedance
   match @inductive {
+    :unlimited => {}
     :refused => if ohms.im > @slack * size { return :inductive }
     :within_leads => if ohms.im - tau * hz * max_lead_henries > @slack * size {
       return :beyond_leads
@@ -246,6 +250,7 @@ spec fn applies(reason: Reason, line: Int, hz: F64, ohms: Complex, filter: Filte
     :bad_impedance => not (1e-30 <= size <= 1e30)
     :below_window => filter.min_hz is some(lowest) and hz < lowest
     :above_window => filter.max_hz is some(highest) and hz > highest
+    :above_short => filter.short_max_hz is some(highest) and hz > highest
     :inductive => filter.inductive is :refused and ohms.im > filter.slack * size
     :beyond_leads =>
       filter.inductive is :within_leads and ohms.im - tau * hz * 1e-5 > filter.slack * size

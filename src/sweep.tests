@@ -54,6 +54,19 @@ test "with leads, a reading may be as inductive as 10 microhenries and the noise
   expect reason_for("1e6,-2,50", filter) == :negative_real
 }
 
+test "no reading of a short is too inductive, but one may be negative" {
+  filter = Filter { inductive: :unlimited, slack: 0.02 }
+  expect reason_for(each("1,0.3,1e6", "1,-1.9,100"), filter) is none
+  expect reason_for("1,-2.1,100", filter) == :negative_real
+}
+
+test "being above the short ranks just after --max-hz" {
+  filter = Filter { max_hz: 100, short_max_hz: 10, inductive: :within_leads }
+  expect reason_for("10,5,-2", filter) is none
+  expect reason_for(each("10.1,5,-2", "50,0,0", "50,5,9", "50,-5,0"), filter) == :above_short
+  expect reason_for("101,5,-2", filter) == :above_window
+}
+
 test "a stray quote spoils only its own line" {
   sweep = read([header, "1,\"5,-2", "2,5,-2", "3,5\",-2"], Filter {})
   expect sweep.used.map(point => point.line) == [3]

@@ -93,3 +93,12 @@ test "the doubt comes after a bad fit and an inductive line, and before a disput
   expect decide(fits, [], cell, limits, small) == :disputed(0, 0, 1)
   expect decide(fits[..1], [], cell, limits, small) == :ambiguous(0, 0, 30)
 }
+
+test "what comes off an inductive reading is the short's resistance at its own frequency" {
+  // The reading is halfway up the short, where the leads have 10 ohms.
+  short = sweep.read(["frequency_hz,real_ohm,imag_ohm", "1e4,1,0", "1e6,19,0"], sweep.Filter {})
+  left_out = [LeftOut { ..inductive(2, 30, 40), reason: :beyond_leads }]
+  leads = Leads.of_short(short, 0)
+  expect decide([fit_with(2, 0.01, 26.2)], left_out, cell, limits, leads) is :determined(0, _)
+  expect decide([fit_with(2, 0.01, 26.3)], left_out, cell, limits, leads) == :contradicted(0, 2)
+}
