@@ -6,7 +6,7 @@ import ./analysis
 import ./leads { Leads }
 import ./model { Model }
 import ./report
-import ./sweep { Filter, Magnitude }
+import ./sweep { Filter, Magnitude, Sweep }
 import ./verdict { Cell, Limits }
 
 type Percent = F64 where 0 < it <= 100, "must be above 0 and at most 100"
@@ -26,10 +26,14 @@ data Options {
   max_hz: Magnitude?,  // leave out higher frequencies
   skip_lines: List<Int>,  // leave out this line of the sweep
   lead_ohms: Ohms?,  // the leads' resistance, to take out of the answer
+  short: cli.FileOrDash?,  // a sweep of the shorted cell, to take that resistance from instead
   lead_error: ErrorPercent?,  // how far the leads' resistance may be off (default: 10)
 }
   where is_ordered(min_hz, max_hz), "--min-hz is above --max-hz",
-    lead_error is none or lead_ohms is not none, "--lead-error needs --lead-ohms"
+    short is none or lead_ohms is none, "give either --short or --lead-ohms, and not both",
+    lead_error is none or short is not none or lead_ohms is not none,
+    "--lead-error needs --short or --lead-ohms",
+    not are_both_stdin(sweep, short), "the sweep and the short can't both be standard input"
 
 const default_lead_error = 10.0
 
@@ -44,11 +48,16 @@ Options is cli.Cli {
   max_hz as "--max-hz HZ",
   skip_lines as "--skip-line LINE",
   lead_ohms as "--lead-ohms OHMS",
+  short as "--short FILE",
   lead_error as "--lead-error PERCENT"
 }
 
 fn is_ordered(min_hz: Magnitude?, max_hz: Magnitude?) -> Bool {
   not (min_hz is some(lowest) and max_hz is some(highest) and lowest > highest)
+}
+
+fn are_both_stdin(sweep: cli.FileOrDash, short: cli.FileOrDash?) -> Bool {
+  sweep.file() is none and short is some(given) and given.file() is none
 }
 
 const reported: u8 = 0
@@ -64,47 +73,85 @@ fn parse_model(text: Str) -> Model {
   }
 }
 
-fn read_leads(options: Options) -> Leads? {
+fn read_file(file: cli.FileOrDash, filter: Filter) -> Sweep {
+  // All of the input is read, and filtered as the caller asked.
+  claim before sweep.read(lines, given) {
+    identical(given, filter) and any io.Reader.read_all(_) returned input {
+      lines == input.utf8_lossy().replace("\r\n", "\n").replace("\r", "\n").lines()
+    }
+  }
+
+  claim if succeeds {
+    any sweep.read(_, _) returned all_read { identical(result, all_read) }
+  }
+
+  bytes = io.reader_or_stdin(file.path()).read_all() catch e { fail BadInput { message: "{e}" } }
+
+  // Instruments often write units in Latin-1, in comments and columns that aren't needed.
+  // A spreadsheet's "Macintosh" CSV ends its lines with a carriage return alone.
+  text = bytes.utf8_lossy().replace("\r\n", "\n").replace("\r", "\n")
+  sweep.read(text.lines(), filter) catch e { fail BadInput { message: e.message } }
+}
+
+fn read_leads(options: Options, limits: Limits) -> Leads? {
   // The leads are the user's own, and there are none unless the user gave them.
-  claim (result is none) == (options.lead_ohms is none)
-  claim if result is some(leads) {
-    options.lead_ohms == leads.ohms
-      and leads.doubt == leads.ohms * ((options.lead_error else 10) / 100)
+  claim if succeeds {
+    match result {
+      none => options.lead_ohms is none and options.short is none
+      some(leads) => leads.doubt == leads.ohms * ((options.lead_error else 10) / 100)
+        and if leads.short is some(short) {
+          any read_file(_, _) returned all_read { identical(short, all_read) }
+        } else {
+          options.lead_ohms == leads.ohms and options.short is none
+        }
+    }
+  }
+
+  // No option leaves out a line of the short, and nor does its inductance.
+  claim before read_file(file, filter) {
+    identical(options.short, file)
+      and identical(filter, Filter { inductive: :unlimited, slack: limits.max_misfit })
   }
 
   error = (options.lead_error else default_lead_error) / 100
-  Leads.constant(try options.lead_ohms, error)
+  file = options.short else return options.lead_ohms.map(ohms => Leads.constant(ohms, error))
+  short = read_file(file, Filter { inductive: :unlimited, slack: limits.max_misfit }) catch e {
+    fail BadInput { message: "--short: {e.message}" }
+  }
+
+  if short.used.is_empty() {
+    fail BadInput { message: "--short: the sweep has no usable line" }
+  }
+
+  Leads.of_short(short, error)
 }
 
-fn read_sweep(options: Options, limits: Limits, leads: Leads?) -> sweep.Sweep {
-  // All of the input is read, and filtered as the user asked.
-  claim before sweep.read(lines, filter) {
-    identical(filter.min_hz, options.min_hz)
+fn read_sweep(options: Options, limits: Limits, leads: Leads?) -> Sweep {
+  // The sweep is filtered as the user asked, and as the leads allow.
+  claim before read_file(file, filter) {
+    identical(file, options.sweep)
+      and identical(filter.min_hz, options.min_hz)
       and identical(filter.max_hz, options.max_hz)
+      and identical(filter.short_max_hz, leads?.highest_hz())
       and filter.skipped_lines == options.skip_lines
       and filter.inductive == (if leads is none { :refused } else { :within_leads })
       and filter.slack == limits.max_misfit
-      and any io.Reader.read_all(_) returned input {
-        lines == input.utf8_lossy().replace("\r\n", "\n").replace("\r", "\n").lines()
-      }
   }
 
-  bytes = io.reader_or_stdin(options.sweep.path()).read_all() catch e {
-    fail BadInput { message: "{e}" }
+  claim if succeeds {
+    any read_file(_, _) returned all_read { identical(result, all_read) }
   }
 
   filter = Filter {
     min_hz: options.min_hz,
     max_hz: options.max_hz,
+    short_max_hz: leads?.highest_hz(),
     skipped_lines: options.skip_lines,
     inductive: if leads is none { :refused } else { :within_leads },
     slack: limits.max_misfit,
   }
 
-  // Instruments often write units in Latin-1, in comments and columns that aren't needed.
-  // A spreadsheet's "Macintosh" CSV ends its lines with a carriage return alone.
-  text = bytes.utf8_lossy().replace("\r\n", "\n").replace("\r", "\n")
-  measured = sweep.read(text.lines(), filter) catch e { fail BadInput { message: e.message } }
+  measured = read_file(options.sweep, filter)
   for line in options.skip_lines {
     if not measured.left_out.any(entry => entry.line == line) {
       fail BadInput { message: "--skip-line {line}: that line isn't a measurement" }
@@ -133,16 +180,21 @@ fn run(options: Options) -> (Text, u8) {
       and limits.tolerance == options.tolerance / 100
       and models.size == options.models.size
       and (every i, model in models { Model.parse(options.models[i]) returns model })
-      and (any read_leads(given) returned known {
-        identical(given, options) and identical(leads, known)
+      and (any read_leads(given, slack) returned known {
+        identical(given, options) and identical(slack, limits) and identical(leads, known)
       })
-      and any sweep.read(_, _) returned all_read { identical(measured, all_read) }
+      and any read_sweep(given, slack, known) returned all_read {
+        identical(given, options)
+          and identical(slack, limits)
+          and identical(known, leads)
+          and identical(measured, all_read)
+      }
   }
 
   cell = Cell { gap_cm: options.gap_cm, area_cm2: options.area_cm2 }
   limits = Limits { max_misfit: options.max_misfit / 100, tolerance: options.tolerance / 100 }
   models = options.models.map(text => parse_model(text))
-  leads = read_leads(options)
+  leads = read_leads(options, limits)
   measured = read_sweep(options, limits, leads)
   outcome = analysis.analyze(measured, models, cell, limits, leads)
   code = if outcome.has_conductivity() { reported } else { withheld }

@@ -485,3 +485,240 @@ test "the leads' inductance takes one more frequency" with scenarios {
       == (1, "Conductivity withheld: these models need at least 3 different usable frequencies.")
   })
 }
+
+const coin_cell: [u8] = embed "../samples/coin_cell.csv"
+const coin_short: [u8] = embed "../samples/coin_short.csv"
+
+fn with_short(short: [u8], scene: fn()) {
+  with_tool(() => {
+    scenarios.write_file("short.csv", short)
+    scene()
+  })
+}
+
+test "the coin cell and its short give the report that README.md shows" with scenarios {
+  with_short(coin_short, () => {
+    outcome =
+      run_command("- {coin} -m Rb-C -m Rb-CPE --short short.csv", input: coin_cell.utf8_lossy())
+    expect outcome.exit_code == 0
+    expect outcome.stdout == """
+      Conductivity: 0.6249 mS/cm
+
+      Leads: 0.3000 ohm, give or take 0.03000
+
+      Models, which are adequate up to a misfit of 2.00%:
+        model   parameters  misfit  adequate  Rb (ohm)
+        Rb-C             3  14.76%  no           2.163
+        Rb-CPE           4   0.17%  yes          2.000
+
+      Simplest adequate model: Rb-CPE
+        Rb          2.000  ohm
+        CPE.Q    2.001e-5  S*s^n
+        CPE.n      0.8999
+        leads.L  1.049e-6  H
+
+      Leftover errors (measured - fitted) / |Z|, at worst 0.37% on line 10:
+        line       Hz    real  imaginary
+           2  1000000  -0.18%      0.03%
+           3   300000   0.07%      0.02%
+           4   100000   0.01%     -0.13%
+           5    30000  -0.04%     -0.02%
+           6    10000   0.08%      0.04%
+           7     3000  -0.02%     -0.06%
+           8     1000  -0.10%      0.01%
+           9      300   0.12%     -0.20%
+          10      100  -0.31%      0.20%
+
+      Frequencies: 9 used, 0 left out
+
+      Short's frequencies: 3 used, 0 left out
+
+      """
+  })
+}
+
+const rising_leads = """
+  frequency_hz,real_ohm,imag_ohm
+  1000000,3.4915,6.2733
+  300000,3.4503,1.8706
+  100000,3.3995,0.60461
+  30000,3.3514,0.13612
+  10000,3.3045,-0.097988
+  3000,3.249,-0.51261
+  1000,3.1974,-1.5847
+  300,3.1922,-5.3055
+  100,3.2113,-15.914
+  """
+
+const rough_short = """
+  frequency_hz,real_ohm,imag_ohm
+  1000,0.19,0.006
+  100000,0.4,0.63
+  1000,0.21,0.006
+  3000,n/a,0.02
+  10,-0.5,0
+  """
+
+test "a short is interpolated, and each file's unusable lines are listed" with scenarios {
+  with_short(rough_short, () => {
+    outcome = run_command("- {coin} -m Rb-C --short short.csv --max-hz 500000", input: rising_leads)
+    expect outcome.exit_code == 0
+    expect outcome.stdout == """
+      Conductivity: 0.4165 mS/cm
+
+      Leads: 0.2000 ohm, give or take 0.02000
+
+      Models, which are adequate up to a misfit of 2.00%:
+        model  parameters  misfit  adequate  Rb (ohm)
+        Rb-C            3   0.10%  yes          3.001
+
+      Simplest adequate model: Rb-C
+        Rb          3.001  ohm
+        C        9.999e-5  F
+        leads.L  9.888e-7  H
+
+      Leftover errors (measured - fitted) / |Z|, at worst 0.14% on line 9:
+        line      Hz    real  imaginary
+           4  100000  -0.04%     -0.02%
+           5   30000   0.08%      0.08%
+           6   10000   0.11%     -0.03%
+           7    3000   0.01%     -0.02%
+           8    1000  -0.10%      0.02%
+           9     300  -0.14%     -0.03%
+          10     100   0.06%      0.02%
+
+      Frequencies: 7 used, 2 left out
+        line       Hz  reason
+           2  1000000  above --max-hz
+           3   300000  above the short's highest frequency
+
+      Short's frequencies: 3 used, 2 left out
+        line    Hz  reason
+           5  3000  a value is missing or isn't a number
+           6    10  a negative real part, which no passive cell has
+
+      """
+  })
+}
+
+test "leads that are known better give a small cell its conductivity" with scenarios {
+  with_short(coin_short, () => {
+    outcome = run_command("- {coin} -m Rb-C --short short.csv --lead-error 5", input: half_ohm)
+    expect outcome.exit_code == 0
+    expect outcome.stdout == """
+      Conductivity: 2.501 mS/cm
+
+      Leads: 0.3000 ohm, give or take 0.01500
+
+      Models, which are adequate up to a misfit of 2.00%:
+        model  parameters  misfit  adequate  Rb (ohm)
+        Rb-C            3   0.15%  yes         0.4999
+
+      Simplest adequate model: Rb-C
+        Rb         0.4999  ohm
+        C        9.989e-5  F
+        leads.L  4.997e-7  H
+
+      Leftover errors (measured - fitted) / |Z|, at worst 0.24% on line 2:
+        line       Hz    real  imaginary
+           2  1000000   0.24%      0.00%
+           3   300000   0.05%      0.07%
+           4   100000   0.10%     -0.11%
+           5    30000  -0.02%     -0.06%
+           6    10000  -0.09%     -0.06%
+           7     3000  -0.04%      0.03%
+           8     1000  -0.08%      0.14%
+           9      300  -0.05%     -0.21%
+          10      100   0.12%      0.08%
+
+      Frequencies: 9 used, 0 left out
+
+      Short's frequencies: 3 used, 0 left out
+
+      """
+  })
+}
+
+const three_points =
+  "frequency_hz,real_ohm,imag_ohm\n100000,2.3,0.61\n10000,2.3,-0.1\n1000,2.3,-1.59\n"
+
+test "the leads and the short are reported even if nothing is fitted" with scenarios {
+  with_short(coin_short, () => {
+    outcome = run_command("- {coin} -m Rb-C --short short.csv", input: three_points)
+    expect outcome.exit_code == 1
+    expect outcome.stdout == """
+      Conductivity withheld: these models need at least 4 different usable frequencies.
+
+      Leads: 0.3000 ohm, give or take 0.03000
+
+      Usable frequencies:
+        line      Hz
+           2  100000
+           3   10000
+           4    1000
+
+      Frequencies: 3 used, 0 left out
+
+      Short's frequencies: 3 used, 0 left out
+
+      """
+  })
+}
+
+test "the sweep's window and skipped lines don't apply to the short, which may be piped in"
+    with scenarios {
+  with_tool(() => {
+    options = "{cell} -m Rb-C --short - --min-hz 5 --max-hz 2e4 --skip-line 3"
+    short = "frequency_hz,real_ohm,minus_imag_ohm\r1e6,1,-900\r1,0.5,0\r"
+    lines = run_command("rough.csv {options}", input: short).stdout.lines()
+    expect lines[2] == "Leads: 0.5000 ohm, give or take 0.05000"
+    expect lines.last() == "Short's frequencies: 2 used, 0 left out"
+  })
+}
+
+test "each line of a short is counted as used, or listed with its own reason" (lines: Lines)
+    with scenarios {
+  var short = "frequency_hz,real_ohm,imag_ohm\n", used = 0, expected = List<Text>()
+  for i, line in lines {
+    short.add("\n")
+    (hz, kind) = line else continue
+    short.add("{hz}{kind.rest}")
+    shown_hz = if kind is :short | :stray_quote { "?" } else { "{hz}" }
+    if kind is :plain | :capacitive | :inductive {
+      used += 1
+    } else {
+      expected.push("{i + 3} {shown_hz} {kind.reason}")
+    }
+  }
+
+  with_tool(() => {
+    outcome = run_command("rough.csv {cell} -m Rb --short -", input: short)
+    if used == 0 {
+      expect outcome == refusal("--short: the sweep has no usable line")
+    } else {
+      paragraph = outcome.stdout.cut_text("\n\nShort's frequencies: ").1 else panic("it's missing")
+      (counts, rows) = paragraph.cut('\n')
+      expect counts == "{used} used, {expected.size} left out"
+      expect numbered_rows(rows else "") == expected
+    }
+  })
+}
+
+test "a short that can't be read or used is refused" with scenarios {
+  with_short(coin_short, () => {
+    expect run_command("rough.csv {cell} -m Rb --short x")
+      == refusal("--short: \"x\": no such file or folder")
+    expect run_command("rough.csv {cell} -m Rb --short -", input: "")
+      == refusal("--short: the sweep is empty")
+    expect run_command("rough.csv {cell} -m Rb --short -", input: "1,0.3,0")
+      == refusal("--short: the header needs one column named frequency_hz")
+
+    (options, message) = each(
+      ("--short short.csv --lead-ohms 0.3", "give either --short or --lead-ohms, and not both"),
+      ("--short -", "the sweep and the short can't both be standard input"),
+    )
+
+    outcome = run_command("- {coin} -m Rb-C -m Rb-CPE {options}", input: coin_cell.utf8_lossy())
+    expect outcome.exit_code == 2 and outcome.stdout == "" and outcome.stderr.contains(message)
+  })
+}

@@ -16,13 +16,23 @@ pub fn text(sweep: Sweep, analysis: Analysis, limits: Limits, leads: Leads? = no
   }
 
   // One table has a row for each used point, and another a row for each line that's left out.
+  // Only the short's paragraph comes after them.
   claim any indented_table(rows, _) returned printed {
-    lists_used(rows, sweep.used)
-      and any sweep_section(_) returned rest { result.ends_with(printed + "\n" + rest) }
+    lists_used(rows, sweep.used) and any sweep_section(_, _) returned rest {
+      any short_section(_) returned last { result.ends_with(printed + "\n" + rest + last) }
+    }
   }
 
   claim sweep.left_out.is_empty() or any indented_table(rows, _) returned printed {
-    lists_left_out(rows, sweep.left_out) and result.ends_with(printed)
+    lists_left_out(rows, sweep.left_out)
+      and any short_section(_) returned last { result.ends_with(printed + last) }
+  }
+
+  // That has a row for each line of the short that's left out.
+  claim if leads?.short is some(short) and not short.left_out.is_empty() {
+    any indented_table(rows, _) returned printed {
+      lists_left_out(rows, short.left_out) and result.ends_with(printed)
+    }
   }
 
   // The values and the leftovers that are shown are those of the model that the verdict is for.
@@ -46,7 +56,7 @@ pub fn text(sweep: Sweep, analysis: Analysis, limits: Limits, leads: Leads? = no
 
   body = sections.join("\n")
   prove body.ends_with(sections[sections.size - 1])
-  body + "\n" + sweep_section(sweep)
+  body + "\n" + sweep_section("Frequencies", sweep) + short_section(leads)
 }
 
 fn withheld(reason: Str) -> Text { "Conductivity withheld: {reason}.\n" }
@@ -160,12 +170,17 @@ fn used_section(points: [Point]) -> Text {
   "Usable frequencies:\n" + indented_table(rows, [:right, :right])
 }
 
-fn sweep_section(sweep: Sweep) -> Text {
+fn short_section(leads: Leads?) -> Text {
+  short = leads?.short else return ""
+  "\n" + sweep_section("Short's frequencies", short)
+}
+
+fn sweep_section(title: Str, sweep: Sweep) -> Text {
   claim sweep.left_out.is_empty() or any indented_table(rows, _) returned printed {
     lists_left_out(rows, sweep.left_out) and result.ends_with(printed)
   }
 
-  summary = "Frequencies: {sweep.used.size} used, {sweep.left_out.size} left out\n"
+  summary = "{title}: {sweep.used.size} used, {sweep.left_out.size} left out\n"
   if sweep.left_out.is_empty() { return summary }
 
   var rows: List<List<Text>> = [["line", "Hz", "reason"]]
