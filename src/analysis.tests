@@ -237,3 +237,43 @@ test "readings that are more inductive than any leads can make a sweep unfit" {
   points = Scan { top_hz: 100 }.measure(w => resistor(2) + capacitor(-1e-2, w))
   expect analysis_with(Leads.constant(0.3, 0), points, "Rb") is :not_fitted(:mostly_unphysical)
 }
+
+// Each has an Rb of 2 ohms.
+table SmallCell | circuit: Str {
+  series        | "Rb-C"
+  geometric     | "p(Rb,C1)-C2"
+  leaky         | "p(Rb-C1,R1)"
+}
+
+fn SmallCell.ohms(self, w: F64) -> Complex {
+  match self {
+    :series => resistor(2) + capacitor(1e-4, w)
+    :geometric => parallel(resistor(2), capacitor(2e-6, w)) + capacitor(1e-3, w)
+    :leaky => parallel(resistor(2) + capacitor(1e-4, w), resistor(1))
+  }
+}
+
+test "an answer is right if the leads are off by all of their doubt, wherever Rb is" {
+  set_time_limit(120s)
+  (kind, error) = (each(SmallCell.all), each(0.02, 0.05, 0.07, 0.09, 0.15, 0.2, 0.3))
+  true_lead_ohms = 0.5 * (1 + each(-1.0, 1.0) * error)
+  points = Scan { per_decade: 4 }.measure(w => {
+    resistor(true_lead_ohms) + inductor(1e-6, w) + kind.ohms(w)
+  })
+
+  outcome = analysis_with(Leads.constant(0.5, error), points, kind.circuit)
+
+  // It may be off by just the tolerance, as it is in series with an error of 0.2.
+  if outcome is :fitted(_, :determined(_, reported)) {
+    expect max(reported * 2, 1 / (reported * 2)) <= 1.05 + 1e-12
+  }
+
+  if error == 0.02 or (kind is :series and error <= 0.15) { expect outcome.has_conductivity() }
+}
+
+// An Rb of 2 could bear a doubt of 0.03 if it were in series. Here that moves it by 8%.
+test "a doubt that moves Rb by more than itself withholds the conductivity" {
+  points = Scan {}.measure(w => resistor(0.3) + inductor(1e-6, w) + SmallCell.leaky.ohms(w))
+  expect analysis_with(Leads.constant(0.3, 0.1), points, "p(Rb-C1,R1)")
+    is :fitted(_, :doubtful(0, _))
+}

@@ -16,6 +16,8 @@ pub data Fit {
   leftovers: List<Complex>,  // One for each point, as a fraction of its |Z|.
   misfit: Amount,            // The root mean square of the leftovers.
   rival_ohms: Amount?,       // An Rb beyond the tolerance that fits as well, if one was found.
+  // Rb as refitted with the leads off by their doubt, each way, if there's any doubt.
+  shifted_ohms: List<Amount> = [],
 }
 
 // The random starts for each parameter: inside the sweep, partly above it, and with Rb held at each
@@ -138,6 +140,12 @@ fn rival_with_leads(model: Model, target: Target, best: Solution, tolerance: F64
   rival_within_noise(model, wired, [refitted], best.parameters[model.bulk], tolerance)
 }
 
+// Returns the Rb that fits if the leads have this much more resistance than was thought.
+fn shifted_bulk(model: Model, target: Target, best: Solution, ohms: F64) -> Amount {
+  refitted = target.shifted(ohms).descend(model, best.parameters, target.bounds(model))
+  size_at(refitted.parameters[model.bulk])
+}
+
 // The tolerance is a fraction.
 pub fn Fit.of(model: Model, target: Target, tolerance: Amount) -> Fit {
   require target.points.size > target.parameter_count(model)
@@ -184,6 +192,16 @@ pub fn Fit.of(model: Model, target: Target, tolerance: Amount) -> Fit {
     rival is none or identical(result.rival_ohms, rival.map(found => size_at(found)))
   }
 
+  // The doubt in the leads is tried in both directions, and both results are reported.
+  claim if target.leads is some(leads) and leads.doubt > 0 {
+    (any shifted_bulk(_, _, _, ohms) returned bulk {
+      ohms == -leads.doubt and result.shifted_ohms.get(0) == bulk
+    })
+      and any shifted_bulk(_, _, _, ohms) returned bulk {
+        ohms == leads.doubt and result.shifted_ohms.get(1) == bulk
+      }
+  }
+
   solutions = search(model, target)
   best = solutions[0]
   leftovers = target.leftovers(model, best.parameters)
@@ -191,6 +209,12 @@ pub fn Fit.of(model: Model, target: Target, tolerance: Amount) -> Fit {
   level = best.parameters[model.bulk]
   rival = rival_within_noise(model, target, solutions, level, tolerance)
     else rival_with_leads(model, target, best, tolerance)
+  shifted_ohms: List<Amount> = if target.leads?.doubt is some(doubt) and doubt > 0 {
+    [shifted_bulk(model, target, best, -doubt), shifted_bulk(model, target, best, doubt)]
+  } else {
+    []
+  }
+
   Fit {
     name: model.name,
     parameter_count: target.parameter_count(model),
@@ -199,6 +223,7 @@ pub fn Fit.of(model: Model, target: Target, tolerance: Amount) -> Fit {
     leftovers,
     misfit: (squares / F64(leftovers.size)).sqrt(),
     rival_ohms: rival.map(found => size_at(found)),
+    shifted_ohms,
   }
 }
 

@@ -301,3 +301,10 @@ test "with any leads, no readings make a value negative or the misfit undefined"
   fit = fitted_with_leads("p(Rb,C)-W", repeated, each(0.0, 4.0, 1e30))
   expect fit.misfit.is_finite() and fit.values.all(value => value.amount >= 0)
 }
+
+test "an Rb that's in series moves by just the doubt, each way" {
+  points = Scan { top_hz: 1e6, noise: 0.002 }.measure(w => coin_cell(1e-6, w))
+  fit = Fit.of(Model.parse("Rb-CPE"), Target.new(points, Leads.constant(0.3, 0.5)), 0.05)
+  [higher, lower] = fit.shifted_ohms else panic("there's a refit each way")
+  expect higher.is_near(fit.bulk_ohms + 0.15, 1e-7) and lower.is_near(fit.bulk_ohms - 0.15, 1e-7)
+}

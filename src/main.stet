@@ -27,7 +27,7 @@ data Options {
   skip_lines: List<Int>,  // leave out this line of the sweep
   lead_ohms: Ohms?,  // the leads' resistance, to take out of the answer
   short: cli.FileOrDash?,  // a sweep of the shorted cell, to take that resistance from instead
-  lead_error: ErrorPercent?,  // how far the leads' resistance may be off (default: 10)
+  lead_error: ErrorPercent?,  // how far the leads' resistance may be off (10 by default)
 }
   where is_ordered(min_hz, max_hz), "--min-hz is above --max-hz",
     short is none or lead_ohms is none, "give either --short or --lead-ohms, and not both",

@@ -58,6 +58,11 @@ pub fn Target.new(points: [Point], leads: Leads? = none) -> Target {
 // A fit to this target gets whatever inductance suits it best, though the user gave no leads.
 pub fn Target.with_leads(self) -> Target { Target { ..self, max_henries: max_lead_henries } }
 
+// The same sweep, if the leads have this much more resistance at every frequency.
+pub fn Target.shifted(self, ohms: F64) -> Target {
+  Target { ..self, cell_ohms: @cell_ohms.map(z => z - one * ohms) }
+}
+
 // Counts the parameters of a fit. The inductance of leads that the user gave is one more.
 pub fn count_fitted(model: Model, leads: Leads?) -> Size {
   model.parameter_count() + if leads is none { 0 } else { 1 }

@@ -78,6 +78,12 @@ fn is_lost_in_doubt(fit: Fit, doubt: Amount, limits: Limits) -> Bool {
   (fit.bulk_ohms - doubt) * (1 + limits.tolerance) < fit.bulk_ohms
 }
 
+// Unless Rb is in series with the rest, an ohm in the leads can move it by more than an ohm.
+fn is_shifted_too_far(fit: Fit, limits: Limits) -> Bool {
+  factor = 1 + limits.tolerance
+  fit.shifted_ohms.any(ohms => ohms * factor < fit.bulk_ohms or fit.bulk_ohms * factor < ohms)
+}
+
 pub fn decide(
   fits: [Fit],
   left_out: [LeftOut],
@@ -95,6 +101,7 @@ pub fn decide(
         if is_simplest_adequate(fits, limits, i) {
           left_out.all(entry => not is_inductive_below(entry, fit.bulk_ohms, limits, leads))
             and not is_doubt_too_large(fit, limits, leads)
+            and (leads is none or all_refits_agree(fit, limits))
         }
       })
 
@@ -116,15 +123,17 @@ pub fn decide(
     :contradicted(chosen, line) => left_out.any(entry => {
       entry.line == line and is_inductive_below(entry, fits[chosen].bulk_ohms, limits, leads)
     })
-    :doubtful(chosen, doubt) =>
-      leads?.doubt == doubt and is_doubt_too_large(fits[chosen], limits, leads)
+    :doubtful(chosen, doubt) => leads?.doubt == doubt
+      and (is_doubt_too_large(fits[chosen], limits, leads)
+        or not all_refits_agree(fits[chosen], limits))
     :disputed(_, first, second) => are_in_dispute(fits, cell, limits, first, second)
     :ambiguous(_, culprit, rival_ohms) => culprit < fits.size
       and fits[culprit].misfit <= limits.max_misfit
       and fits[culprit].rival_ohms == rival_ohms
   }
 
-  // An inductive line is named before the doubt, and the doubt before a dispute or a rival.
+  // An inductive line is named before the doubt, and the doubt's formula before a dispute or a
+  // rival.
   claim if result is :doubtful(chosen, _) {
     left_out.all(entry => not is_inductive_below(entry, fits[chosen].bulk_ohms, limits, leads))
   }
@@ -168,6 +177,11 @@ pub fn decide(
     }
   }
 
+  // This comes last, since an Rb that the sweep leaves open can drift in any refit.
+  if leads?.doubt is some(doubt) and is_shifted_too_far(fits[chosen], limits) {
+    return :doubtful(chosen, doubt)
+  }
+
   :determined(chosen, cell.conductivity(fits[chosen]))
 }
 
@@ -199,6 +213,13 @@ spec fn is_inductive_below(entry: LeftOut, bulk_ohms: F64, limits: Limits, leads
 
 spec fn is_doubt_too_large(fit: Fit, limits: Limits, leads: Leads?) -> Bool {
   leads is some(known) and fit.bulk_ohms > (fit.bulk_ohms - known.doubt) * (1 + limits.tolerance)
+}
+
+spec fn all_refits_agree(fit: Fit, limits: Limits) -> Bool {
+  every ohms in fit.shifted_ohms {
+    not (ohms > fit.bulk_ohms * (1 + limits.tolerance))
+      and not (fit.bulk_ohms > ohms * (1 + limits.tolerance))
+  }
 }
 
 spec fn are_in_dispute(fits: [Fit], cell: Cell, limits: Limits, first: Int, second: Int) -> Bool {

@@ -102,3 +102,15 @@ test "what comes off an inductive reading is the short's resistance at its own f
   expect decide([fit_with(2, 0.01, 26.2)], left_out, cell, limits, leads) is :determined(0, _)
   expect decide([fit_with(2, 0.01, 26.3)], left_out, cell, limits, leads) == :contradicted(0, 2)
 }
+
+test "a refit with the leads off by their doubt may move Rb by the tolerance, and no more" {
+  (fit, leads) = (fit_with(2, 0.01, 50), Leads.constant(4, 0.25))
+  expect decide([Fit { ..fit, shifted_ohms: [62.5, 40] }], [], cell, limits, leads)
+    == :determined(0, 0.005)
+
+  moved = Fit { ..fit, shifted_ohms: [62.5, 39.9] }
+  expect decide([moved], [], cell, limits, leads) == :doubtful(0, 1)
+  expect decide([Fit { ..fit, shifted_ohms: [62.6, 40] }], [], cell, limits, leads)
+    == :doubtful(0, 1)
+  expect decide([Fit { ..moved, rival_ohms: 30 }], [], cell, limits, leads) == :ambiguous(0, 0, 30)
+}
