@@ -24,6 +24,16 @@ grep -q '^Conductivity: 25.0. mS/cm$' report
 grep -q '^Simplest adequate model: Rb-p(R1,C1)$' report
 test "$(grep -c '^ *[0-9].*%$' report)" = 5000
 
+# A short that's ten times as long again, and that stops just below the top of the sweep.
+awk 'BEGIN {
+  print "frequency_hz,real_ohm,imag_ohm"
+  for (i = 0; i < 50000; i++) printf "%g,%g,0.1\n", 99900 / 10 ^ (i / 10000), 3.9 + 0.2 * rand()
+}' > shorted.csv
+fit long.csv --short shorted.csv > report
+grep -q '^Conductivity: 31.[23]. mS/cm$' report
+grep -q '^Frequencies: 4999 used, 1 left out$' report
+test "$(tail -n 1 report)" = "Short's frequencies: 50000 used, 0 left out"
+
 # A pipe gives the same report as a file, and so does a second run.
 sweep 50 > short.csv
 fit short.csv > first
