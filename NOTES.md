@@ -1,11 +1,11 @@
 # Notes
 
 ## Open questions about the spec
-- **Should the doubt withhold more than its formula does?** Here it does, to keep rule 7. The formula,
-  (Rb − doubt) × (1 + tolerance) < Rb, takes an ohm in the leads to move Rb by an ohm, which is
-  true only if Rb is in series with the rest. In `p(Rb-C1,R1)` it can move by several. So the chosen
-  model is also refitted with the leads off by the doubt, each way. If that moves the conductivity
-  beyond the tolerance, it's withheld in the same words, after every other reason.
+- **Should the doubt withhold more than its formula does?** Here it does, to keep rule 7. The
+  formula, (Rb − doubt) × (1 + tolerance) < Rb, takes an ohm in the leads to move Rb by an ohm,
+  which is true only if Rb is in series with the rest. In `p(Rb-C1,R1)` it can move by several. So
+  the chosen model is also refitted with the leads off by the doubt, each way. If that moves the
+  conductivity beyond the tolerance, it's withheld in the same words, after every other reason.
 
 ## Rules that must always hold
 1. A fitted resistance is never negative, even if the leads' is more than I measured.
@@ -37,7 +37,8 @@ With `--lead-ohms` or `--short`:
 - A reading is left out as inductive only if it exceeds the reactance of 10 µH by more than
   `--max-misfit` of its |Z|.
 - Before such a reading is compared with Rb, the leads' resistance at its frequency comes off its
-  real part. What's left shows nothing if it's negative. The noise is still that of the measured |Z|.
+  real part. What's left shows nothing if it's negative. The noise is still that of the measured
+  |Z|.
 - A short's real part that's negative within noise counts as 0, and then those at one frequency are
   averaged. They're interpolated in log frequency, and the lowest's holds below it.
 - A reading above the short's highest usable frequency is left out. That reason ranks just after

@@ -34,8 +34,43 @@ A file, or `-` for standard input, with commas or tabs between cells. Its header
 `frequency_hz`, `real_ohm`, and either `imag_ohm` (negative for a capacitor) or `minus_imag_ohm`.
 Other columns are ignored, and so are `#` comments above the header.
 
-Damaged, inductive and impossible readings are left out. To leave out others, such as a spike at the
-mains frequency, use `--min-hz`, `--max-hz` or `--skip-line`.
+Damaged and impossible readings are left out, and so are inductive ones unless you give the leads.
+To leave out others, such as a spike at the mains frequency, use `--min-hz`, `--max-hz` or
+`--skip-line`.
+
+## The leads
+Without `--short` or `--lead-ohms`, the leads' resistance counts as electrolyte, with no warning.
+Leads of 0.3 ohm make a 2 ohm cell's conductivity 13% too low. To take them out, measure the
+shorted cell too:
+
+    $ tmp/main samples/coin_cell.csv --gap-cm 0.0025 --area-cm2 2 -m Rb-C -m Rb-CPE --short samples/coin_short.csv
+    Conductivity: 0.6249 mS/cm
+
+    Leads: 0.3000 ohm, give or take 0.03000
+
+    Models, which are adequate up to a misfit of 2.00%:
+      model   parameters  misfit  adequate  Rb (ohm)
+      Rb-C             3  14.76%  no           2.163
+      Rb-CPE           4   0.17%  yes          2.000
+
+    Simplest adequate model: Rb-CPE
+      Rb          2.000  ohm
+      CPE.Q    2.001e-5  S*s^n
+      CPE.n      0.8999
+      leads.L  1.049e-6  H
+
+- `--short FILE` is a sweep in the same format. Only its real parts count, averaged at each
+  frequency and interpolated in log frequency. Its lowest frequency's holds below that, and readings
+  of the cell above its highest are left out. `--min-hz`, `--max-hz` and `--skip-line` don't apply
+  to it. The report ends with any of its lines that were left out.
+- `--lead-ohms OHMS` gives one resistance for every frequency instead.
+- `--lead-error PERCENT` (10%) says how far the resistance may be off. That many ohms, at a short's
+  lowest frequency, are the *doubt*. If your short is much higher at the top of the sweep, the doubt
+  doesn't grow with it, so allow for that here.
+
+Each model is then fitted in series with that resistance and with `leads.L`, an inductance of 0 to
+10 µH that counts as one more parameter. Inductive readings are used, unless they're more inductive
+than 10 µH and the noise can explain.
 
 ## Models
 A dash joins parts in series, and `p(a,b,…)` in parallel. Number the elements that would otherwise
@@ -56,6 +91,9 @@ share a name, as in `Rb-p(R1,C1)-p(R2-W,C2)`. Every model has one `Rb`.
   and has to be at most `--max-misfit` (2%).
 - **An inductive reading's real part is well below Rb.** The fit has then counted an arc as
   electrolyte. Check the header's sign and the leads, or leave that line out if it's a glitch.
+- **The doubt in the leads is too much for Rb.** Either (Rb − doubt) × (1 + tolerance) < Rb, or the
+  chosen model's Rb moves beyond the tolerance when it's refitted with the leads off by the doubt.
+  The second can happen where Rb isn't in series with the rest.
 - **Two adequate models disagree** by more than `--tolerance` (5%) of the lower conductivity.
 - **An adequate model can't pin down Rb.** It fits about as well, at 99% confidence, with an Rb
   that's off by the tolerance. Measure at higher frequencies, or drop the model if you can rule it
@@ -64,60 +102,79 @@ share a name, as in `Rb-p(R1,C1)-p(R2-W,C2)`. Every model has one `Rb`.
 - **The sweep is unfit to use.** It needs more different frequencies than any model has parameters,
   and no more inductive or negative readings than usable ones.
 
-The answer is only as good as the candidates. If the cell has an arc at or above the top of the
-sweep, and no candidate does, its resistance can be taken for the electrolyte's. A wrong sign makes
-that likelier, so check the header if many readings are left out as inductive.
-
-The cell is taken to be two parallel plates, the instrument to be good to about 0.1%, and the leads
-to have at most 10 µH. Only Rb is checked for being determined, so the other fitted values may not
-be.
+## Limits
+Beyond the first three of these, a conductivity can be wrong with no warning.
+- **The answer is only as good as the candidates.** If the cell has an arc at or above the top of
+  the sweep, and no candidate does, its resistance can be taken for the electrolyte's. With 20 ohm
+  in series with an arc of 150 whose top is at 2 MHz, measured up to 100 kHz, `-m Rb` gives the
+  conductivity of 170 ohm. Adding `Rb-p(R1,C1)` withholds it. `leads.L` can hide such an arc too.
+- **A sweep isn't refused just for being more inductive than any leads.** So a wrong sign can get
+  through where only the foot of an arc shows. Check the header if many readings are left out as
+  inductive.
+- **The leads are taken to have at most 10 µH,** an error that all the readings share to be at most
+  about 0.1%, and the cell to be two parallel plates.
+- **Adequate means only that the misfit is within `--max-misfit`,** and all adequate models count
+  alike. So a larger model that the sweep can't rule out can block the answer, until you measure
+  more or take it off the list.
+- **Only Rb is checked for being determined,** so the other fitted values may not be. Nothing checks
+  that the resistor you named `Rb` is the liquid's.
+- **The noise and the doubt are each held to the tolerance,** and aren't added together.
 
 ## What's proved, and what's only tested
 The proofs hold for any fits that the search comes up with. They don't say that it finds good ones,
 or that a run ends with a report and not an error. Those are tested, on simulated cells and on no
 real measurements.
 
-**Reading the sweep**
+**Reading the sweep and the short**
 - Proved: each nonblank line after the header is either used or left out, exactly once. A used
   point holds its own line's numbers, from the columns that the header names and with its sign. A
   line is left out exactly when it's damaged or some other reason applies, and that reason is true
   of it.
-- Only tested: splitting the text into lines and cells, reading a number, and which of the two
-  reasons a damaged line gets.
+- Proved: the doubt is `--lead-error` of the leads' resistance, and no `--min-hz`, `--max-hz` or
+  `--skip-line` applies to the short.
+- Only tested: splitting the text into lines and cells, reading a number, and which reason a line
+  gets if it's damaged or several apply. Also the short's averages, its interpolation, and its
+  highest and lowest frequencies.
 
 **Fitting**
-- Proved: every candidate's search is given all of the used points and no others, unless the sweep
-  is unfit. Then there are no fits and no conductivity, and the reason is true.
-- Proved: a fit's values and leftover errors both come from the best solution that the search
+- Proved: every candidate's search is given all of the used points and no others, with your leads,
+  unless the sweep is unfit. Then there are no fits and no conductivity, and the reason is true.
+- Proved: a model's values and leftover errors both come from the best solution that the search
   returned. The Rb that the verdict goes by is the `Rb` among those values, and the misfit is the
   root mean square of those leftovers.
-- Proved: no fitted resistance is negative.
-- Proved: a rival Rb is looked for in every fit, at your tolerance, and then with leads if there's
-  none. If the search comes upon one that fits about as well, the verdict is told.
+- Proved: no fitted resistance is negative, whatever the leads.
+- Proved: a rival Rb is looked for in every fit, at your tolerance. If the search comes upon one
+  that fits about as well, the verdict is told. It's also told of a refit for the doubt in each
+  direction.
 - Checked on every call: each fitted value is a number, and those that aren't resistances aren't
   negative either. The program stops if that fails.
 - Only tested: the circuit that a model's text stands for, the elements' formulas and the C calls,
-  and so that the values do give those leftovers. Also finding the best fit, finding a rival, the
-  leads' effect, and how much worse still counts as "about as well".
+  and so that the values do give those leftovers. Also finding the best fit, finding a rival, with
+  the leads' inductance or without, and how much worse still counts as "about as well". Also taking
+  the leads' resistance out, the value of `leads.L`, and that a refit finds how far the doubt moves
+  Rb.
 
 **The verdict**
 - Proved: once the sweep is fitted, a conductivity is given exactly when some model is adequate, no
-  two adequate models disagree beyond the tolerance, no rival Rb was found for any of them, and no
-  line that's left out as inductive has a real part well below the chosen model's Rb.
+  two adequate models disagree beyond the tolerance, no rival Rb was found for any of them, no
+  line that's left out as inductive has a real part, less the leads' resistance, well below the
+  chosen model's Rb, and neither the doubt nor a refit for it moves that Rb beyond the tolerance.
 - Proved: it's gap / (area × Rb), for the adequate model with the fewest parameters. A tie goes to
   the closer fit, and then to the earlier.
 - Proved: a verdict that withholds it picks out what's to blame: two different adequate models that
-  disagree, an adequate one with its rival Rb, such an inductive line, or the closest model if none
-  is adequate.
+  disagree, an adequate one with its rival Rb, such an inductive line, the doubt, or the closest
+  model if none is adequate.
 
 **The report**
-- Proved: the cell, limits, candidates and filters in the options are the ones that are used, on all
-  of the input. The first line gives the verdict's conductivity, or else says that it's withheld.
-  Unless output is lost, the whole report is printed, with exit code 0 or 1 to match.
+- Proved: the cell, limits, candidates, leads and filters in the options are the ones that are
+  used, on all of the input. The first line gives the verdict's conductivity, or else says that it's
+  withheld. Unless output is lost, the whole report is printed, with exit code 0 or 1 to match.
 - Proved: one table has a row for each used point, and another a row for each line that's left out,
-  with its reason. The leftovers that are shown are those of the verdict's model, point by point.
+  with its reason. A third has the short's left-out lines. The leftovers that are shown are those of
+  the verdict's model, point by point.
 - Only tested: parsing the options, laying rows out as text, rounding, that a fit's sections are all
-  there, the tables of models and of values, and the wording and names of a reason to withhold.
+  there, the leads' paragraph, the counts of used lines, the tables of models and of values, and the
+  wording and names of a reason to withhold.
 
 The search makes twelve random starts for each parameter, four of them partly above the sweep, and
 then a few from its best fit, with Rb and another resistor exchanged or with a `Ws` or `Wo` made

@@ -263,7 +263,7 @@ test "with leads, an exact sweep gives back the cell's values and then the induc
   expect fit.parameter_count == 4 and fit.rival_ohms is none
 }
 
-test "the inductance stays from 0 to 10 microhenries, though the sweep would be fitted better beyond" {
+test "the inductance stays from 0 to 10 microhenries, though more or less would fit better" {
   (henries, nearest) = each((-1e-6, 0.0), (1.2e-5, 1e-5))
   fit = fitted_with_leads("Rb-CPE", Scan { top_hz: 1e6 }.measure(w => coin_cell(henries, w)), 0.3)
   expect fit.values[3].amount == nearest and fit.misfit > 0.01

@@ -107,7 +107,7 @@ fn read_leads(options: Options, limits: Limits) -> Leads? {
     }
   }
 
-  // No option leaves out a line of the short, and nor does its inductance.
+  // The sweep's window and skipped lines don't apply to the short, and it may be inductive.
   claim before read_file(file, filter) {
     identical(options.short, file)
       and identical(filter, Filter { inductive: :unlimited, slack: limits.max_misfit })
