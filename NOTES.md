@@ -1,11 +1,9 @@
 # Notes
 
 ## Open questions about the spec
-- **Should the doubt withhold more than its formula does?** Here it does, to keep rule 7. The
-  formula, (Rb − doubt) × (1 + tolerance) < Rb, takes an ohm in the leads to move Rb by an ohm,
-  which is true only if Rb is in series with the rest. In `p(Rb-C1,R1)` it can move by several. So
-  the chosen model is also refitted with the leads off by the doubt, each way. If that moves the
-  conductivity beyond the tolerance, it's withheld in the same words, after every other reason.
+- **Where are left-out lines listed with `--row`?** The row has no cell for them, and rule 4 still
+  holds. So they go to standard error, in the report's tables, under the row's label. Nothing goes
+  there if no line is left out. If that list can't be written, the exit code doesn't change.
 
 ## Rules that must always hold
 1. A fitted resistance is never negative, even if the leads' is more than I measured.
@@ -16,6 +14,8 @@
 5. The model that I'm given is the simplest adequate one.
 6. The conductivity is my cell's gap, divided by its area and by that model's `Rb`.
 7. I get no conductivity that the doubt in my leads could move by more than my tolerance.
+8. My row has a conductivity exactly when the report would, and it's the same one.
+9. Whatever my label, models or reason, the row reads back as its six cells.
 
 ## Other rules
 The owner has settled these. README.md gives the limits that they put on rule 3.
@@ -48,6 +48,13 @@ With `--lead-ohms` or `--short`:
   the same number of ohms at every frequency.
 - The doubt's formula withholds after "no model is adequate" and an inductive line, and before
   disagreement and rivals.
+- The chosen model is also refitted with the leads off by the doubt, each way. If that moves the
+  conductivity beyond the tolerance, it's withheld in the same words, after every other reason.
+
+With `--row`:
+- The label is the next argument, whatever that is, even if it starts with a dash.
+- The label is written byte for byte, even if it isn't UTF-8. One that starts with a byte-order mark
+  isn't quoted for that, and one that looks like a formula isn't marked.
 
 And the rest:
 - Of two adequate models with as many parameters, the closer fit is chosen, and then the earlier.
