@@ -15,9 +15,11 @@ pub fn significant(x: F64) -> Text {
   "{F64.from_decimal(kept, exponent + extra_digits - decade).to_fixed(3)}e{decade}"
 }
 
-pub fn percent(fraction: F64) -> Text {
+pub fn percent(fraction: F64) -> Text { "{bare_percent(fraction)}%" }
+
+pub fn bare_percent(fraction: F64) -> Text {
   // Adding zero turns the -0 that a tiny negative number rounds to into 0.
-  "{((fraction * 100).round_to(2) + 0).to_fixed(2)}%"
+  ((fraction * 100).round_to(2) + 0).to_fixed(2)
 }
 
 expect [50.0, 0.88, 0.0012344, 123456.0, -7.77777, 0.0].map(x => significant(x))

@@ -1,9 +1,10 @@
-// Words the results for people.
+// Words the results for people, as a report or as a row for a spreadsheet.
 import unicode
 import ./analysis { Analysis, Obstacle }
+import ./csv_line { scan }
 import ./fit { Fit }
 import ./leads { Leads }
-import ./numbers { percent, significant }
+import ./numbers { bare_percent, percent, significant }
 import ./sweep { LeftOut, Point, Sweep }
 import ./verdict { Limits, Verdict }
 
@@ -40,11 +41,11 @@ pub fn text(sweep: Sweep, analysis: Analysis, limits: Limits, leads: Leads? = no
   claim before leftovers_section(fit, _) { is_featured(fit, analysis) }
 
   var sections: List<Text> = match analysis {
-    :not_fitted(obstacle) => [withheld(explain(obstacle)), used_section(sweep.used)]
+    :not_fitted(_) => [headline(analysis, limits), used_section(sweep.used)]
     :fitted(fits, verdict) => {
       (title, shown) = featured(verdict)
       [
-        headline(fits, verdict, limits),
+        headline(analysis, limits),
         models_section(fits, limits),
         values_section(title, fits[shown]),
         leftovers_section(fits[shown], sweep.used),
@@ -59,7 +60,70 @@ pub fn text(sweep: Sweep, analysis: Analysis, limits: Limits, leads: Leads? = no
   body + "\n" + sweep_section("Frequencies", sweep) + short_section(leads)
 }
 
-fn withheld(reason: Str) -> Text { "Conductivity withheld: {reason}.\n" }
+pub fn row(label: [u8], analysis: Analysis, limits: Limits) -> List<u8> {
+  // It reads back as one row of six cells, and the first is the label.
+  claim scan(result).place == :ended and scan(result).cells.size == 6
+  claim scan(result).cells[0] == label
+
+  // It has the verdict's conductivity, or else none and a reason.
+  claim if analysis is :fitted(_, :determined(_, siemens_per_cm)) {
+    scan(result).cells[1] == significant(siemens_per_cm * 1000).bytes
+      and scan(result).cells[5].is_empty()
+  } else {
+    scan(result).cells[1].is_empty() and not scan(result).cells[5].is_empty()
+  }
+
+  // The model is the one that the report shows in full.
+  claim if analysis is :fitted(fits, _) {
+    any fit in fits {
+      is_featured(fit, analysis)
+        and scan(result).cells[2] == fit.name.bytes
+        and scan(result).cells[3] == significant(fit.bulk_ohms).bytes
+        and scan(result).cells[4] == bare_percent(fit.misfit).bytes
+    }
+  } else {
+    every i in 2..5 { scan(result).cells[i].is_empty() }
+  }
+
+  (conductivity, reason): (Text, Text) = match finding(analysis, limits) {
+    :conductivity(ms_per_cm) => (ms_per_cm, "")
+    :withheld(why) => ("", why)
+  }
+
+  (model, bulk_ohms, misfit): (Text, Text, Text) = match analysis {
+    :not_fitted(_) => ("", "", "")
+    :fitted(fits, verdict) => {
+      fit = fits[featured(verdict).1]
+      (fit.name, significant(fit.bulk_ohms), bare_percent(fit.misfit))
+    }
+  }
+
+  csv_line.encode([
+    label,
+    conductivity.bytes,
+    model.bytes,
+    bulk_ohms.bytes,
+    misfit.bytes,
+    reason.bytes,
+  ])
+}
+
+// What the report's first line and the row both say.
+type Finding = conductivity(ms_per_cm: Text) | withheld(reason: Text)
+
+fn headline(analysis: Analysis, limits: Limits) -> Text {
+  match finding(analysis, limits) {
+    :conductivity(ms_per_cm) => "Conductivity: {ms_per_cm} mS/cm\n"
+    :withheld(reason) => "Conductivity withheld: {reason}.\n"
+  }
+}
+
+fn finding(analysis: Analysis, limits: Limits) -> Finding {
+  match analysis {
+    :not_fitted(obstacle) => :withheld(explain(obstacle))
+    :fitted(fits, verdict) => word_verdict(fits, verdict, limits)
+  }
+}
 
 fn explain(obstacle: Obstacle) -> Text {
   match obstacle {
@@ -70,23 +134,23 @@ fn explain(obstacle: Obstacle) -> Text {
   }
 }
 
-fn headline(fits: [Fit], verdict: Verdict, limits: Limits) -> Text {
+fn word_verdict(fits: [Fit], verdict: Verdict, limits: Limits) -> Finding {
   match verdict {
-    :determined(_, siemens_per_cm) => "Conductivity: {significant(siemens_per_cm * 1000)} mS/cm\n"
-    :none_adequate(_) => withheld("no model is adequate")
-    :contradicted(chosen, line) => withheld(
+    :determined(_, siemens_per_cm) => :conductivity(significant(siemens_per_cm * 1000))
+    :none_adequate(_) => :withheld("no model is adequate")
+    :contradicted(chosen, line) => :withheld(
       "line {line} is inductive, and its real part is well below the "
         + "fitted Rb of {significant(fits[chosen].bulk_ohms)} ohm, so check the signs and the leads"
     )
-    :doubtful(chosen, doubt) => withheld(
+    :doubtful(chosen, doubt) => :withheld(
       "the leads may be off by {significant(doubt)} ohm, "
         + "which is too much for an Rb of {significant(fits[chosen].bulk_ohms)} ohm"
     )
-    :disputed(_, first, second) => withheld(
+    :disputed(_, first, second) => :withheld(
       "{fits[first].name} and {fits[second].name} are both adequate, "
         + "but disagree about it by more than {percent(limits.tolerance)}"
     )
-    :ambiguous(_, culprit, rival_ohms) => withheld(
+    :ambiguous(_, culprit, rival_ohms) => :withheld(
       "the sweep doesn't determine Rb, as {fits[culprit].name} fits about as well "
         + "with {significant(rival_ohms)} ohm as with {significant(fits[culprit].bulk_ohms)}"
     )
@@ -192,6 +256,24 @@ fn sweep_section(title: Str, sweep: Sweep) -> Text {
   }
 
   summary + indented_table(rows, [:right, :right])
+}
+
+// The row never says anything but what the report's first line does.
+pub proof fn row_agrees_with_report(
+  label: [u8],
+  sweep: Sweep,
+  analysis: Analysis,
+  limits: Limits,
+  leads: Leads?,
+) {
+  cells = scan(row(label, analysis, limits)).cells
+  report = text(sweep, analysis, limits, leads)
+
+  claim if cells[1].is_empty() {
+    report.bytes.starts_with("Conductivity withheld: ".bytes + cells[5] + ".\n".bytes)
+  } else {
+    report.bytes.starts_with("Conductivity: ".bytes + cells[1] + " mS/cm\n".bytes)
+  }
 }
 
 // The terms of the claims. A table's first row is its heading.

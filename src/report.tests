@@ -1,3 +1,4 @@
+import csv
 import ./complex { Complex }
 import ./verdict { Cell }
 
@@ -57,4 +58,40 @@ test "each model's row has its own Rb, and is marked adequate up to the limit it
   report = report_on([fit_with("over", 1, 0.0201, 500), fit_with("at", 2, 0.02, 50)])
   expect report.lines()[4..6].map(row => row.words().list().join(" "))
     == ["over 1 2.01% no 500.0", "at 2 2.00% yes 50.00"]
+}
+
+fn row_on(analysis: Analysis) -> Text { row("25 C", analysis, limits).utf8_lossy() }
+
+test "a row has the chosen model's own numbers, even if another is to blame" {
+  fits = [
+    fit_with("poor", 1, 0.5, 500),
+    fit_with("p(Rb,C)", 2, 0.015, 50),
+    fit_with("big", 3, 0.01, 51),
+  ]
+  expect row_on(:fitted(fits, :determined(1, 0.02))) == "25 C,20.00,\"p(Rb,C)\",50.00,1.50,\n"
+  expect row_on(:fitted(fits, :ambiguous(1, 2, 30)))
+    == "25 C,,\"p(Rb,C)\",50.00,1.50,\"the sweep doesn't determine Rb, "
+      + "as big fits about as well with 30.00 ohm as with 51.00\"\n"
+}
+
+expect row_on(:not_fitted(:too_few_frequencies(4)))
+  == "25 C,,,,,these models need at least 4 different usable frequencies\n"
+
+test "a row gives each reason in the report's words, and the model that the report shows" {
+  fits = [fit_with("p(Rb,C)", 2, 0.015, 50), fit_with("Rb-p(R1,C1)", 3, 0.01, 60)]
+  analysis: Analysis = each(
+    :not_fitted(:mostly_unphysical),
+    :not_fitted(:too_few_frequencies(4)),
+    :fitted(fits, :none_adequate(1)),
+    :fitted(fits, :contradicted(0, 7)),
+    :fitted(fits, :doubtful(1, 9)),
+    :fitted(fits, :disputed(0, 1, 0)),
+    :fitted(fits, :ambiguous(0, 1, 30)),
+  )
+
+  report = text(one_point, analysis, limits)
+  [cells] = csv.rows(row_on(analysis), ',') else panic("it isn't one row")
+  expect cells.size == 6 and cells[1] == ""
+  expect report.lines()[0] == "Conductivity withheld: {cells[5]}."
+  expect report.contains(": {cells[2]}\n") == (analysis is :fitted(_, _))
 }
