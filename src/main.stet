@@ -1,4 +1,4 @@
-// The command: reads the options and the sweep, and prints the report.
+// The command: reads the options and the sweep, and prints the report or the row.
 import cli
 import io
 import system
@@ -28,6 +28,7 @@ data Options {
   lead_ohms: Ohms?,  // the leads' resistance, to take out of the answer
   short: cli.FileOrDash?,  // a sweep of the shorted cell, to take that resistance from instead
   lead_error: ErrorPercent?,  // how far the leads' resistance may be off (10 by default)
+  row: cli.AnyText?,  // print one row of CSV with this label, in place of the report
 }
   where is_ordered(min_hz, max_hz), "--min-hz is above --max-hz",
     short is none or lead_ohms is none, "give either --short or --lead-ohms, and not both",
@@ -49,7 +50,8 @@ Options is cli.Cli {
   skip_lines as "--skip-line LINE",
   lead_ohms as "--lead-ohms OHMS",
   short as "--short FILE",
-  lead_error as "--lead-error PERCENT"
+  lead_error as "--lead-error PERCENT",
+  row as "--row LABEL"
 }
 
 fn is_ordered(min_hz: Magnitude?, max_hz: Magnitude?) -> Bool {
@@ -161,14 +163,19 @@ fn read_sweep(options: Options, limits: Limits, leads: Leads?) -> Sweep {
   measured
 }
 
-// Returns the report and the exit code.
-fn run(options: Options) -> (Text, u8) {
-  // The report and the exit code are both of the one analysis.
+data Output { stdout: List<u8>, code: u8 }
+
+fn run(options: Options) -> Output {
+  // The report or the row, and the exit code, are of the one analysis.
   claim analysis.analyze.calls.size <= 1
   claim if succeeds {
     any analysis.analyze(measured, _, _, limits, leads) returned outcome {
-      result.0 == report.text(measured, outcome, limits, leads)
-        and result.1 == if outcome is :fitted(_, :determined(_, _)) { 0 } else { 1 }
+      result.code == (if outcome is :fitted(_, :determined(_, _)) { 0 } else { 1 })
+        and if options.row is some(label) {
+          result.stdout == report.row(system.raw_name_bytes(label.text()), outcome, limits)
+        } else {
+          result.stdout == report.text(measured, outcome, limits, leads).bytes
+        }
     }
   }
 
@@ -198,7 +205,11 @@ fn run(options: Options) -> (Text, u8) {
   measured = read_sweep(options, limits, leads)
   outcome = analysis.analyze(measured, models, cell, limits, leads)
   code = if outcome.has_conductivity() { reported } else { withheld }
-  (report.text(measured, outcome, limits, leads), code)
+  label = options.row?.text()
+    else return Output { stdout: report.text(measured, outcome, limits, leads).into_bytes(), code }
+
+  // A label that's a file's name may not be UTF-8.
+  Output { stdout: report.row(system.raw_name_bytes(label), outcome, limits), code }
 }
 
 fn main() -> u8 {
@@ -209,16 +220,16 @@ fn main() -> u8 {
   // Without a report, only --help gives the exit code of a conductivity.
   claim run returned _ or cli.read failed _ or result == 2
 
-  // Unless output was lost, the whole report is printed, and its exit code is the program's.
+  // Unless output was lost, the whole report or row is printed, with its exit code.
   claim every run(_) returned outcome {
-    result == 3 or (result == outcome.1 and io.printed() == outcome.0.bytes)
+    result == 3 or (result == outcome.code and io.printed() == outcome.stdout)
   }
 
   options = cli.read<Options>("eisfit") catch e { return cli.report(e) }
-  (text, code) = run(options) catch e { return io.report(bad_input, "eisfit: {e.message}") }
-  io.with_stdout(add => add(text)) catch e {
+  output = run(options) catch e { return io.report(bad_input, "eisfit: {e.message}") }
+  io.with_stdout(add => add(output.stdout)) catch e {
     return io.report(output_lost, "eisfit: the report is incomplete: {e}")
   }
 
-  code
+  output.code
 }

@@ -1,4 +1,6 @@
 // These tests run the real main on a simulated machine, with the real C library.
+import csv
+import shlex
 import server/scenarios { CommandResult, run_command }
 import ./cells { Scan, capacitor, parallel, resistor }
 import ./complex { Complex }
@@ -720,5 +722,155 @@ test "a short that can't be read or used is refused" with scenarios {
 
     outcome = run_command("- {coin} -m Rb-C -m Rb-CPE {options}", input: coin_cell.utf8_lossy())
     expect outcome.exit_code == 2 and outcome.stdout == "" and outcome.stderr.contains(message)
+  })
+}
+
+test "a row has the conductivity, the model, its Rb and its misfit" with scenarios {
+  with_short(coin_short, () => {
+    options = "{coin} -m Rb-C -m Rb-CPE --short short.csv --row '25 C'"
+    expect run_command("- {options}", input: coin_cell)
+      == CommandResult { stdout: "25 C,0.6249,Rb-CPE,2.000,0.17,\n" }
+  })
+}
+
+const one_arc = """
+  frequency_hz,real_ohm,imag_ohm
+  1000000,20.001,-0.14521
+  300000,19.988,-0.51993
+  100000,20.045,-1.579
+  30000,20.236,-5.3262
+  10000,21.673,-15.767
+  3000,36.607,-47.17
+  1000,99.479,-74.79
+  300,159.02,-38.724
+  100,168.9,-14.418
+  """
+
+test "a row quotes a label or a model that has a comma or a quote" with scenarios {
+  with_tool(() => {
+    options = "{cell} -m Rb-C -m 'Rb-p(R1,C1)' --row '1 M, \"dry\"'"
+    expect run_command("- {options}", input: one_arc)
+      == CommandResult { stdout: "\"1 M, \"\"dry\"\"\",12.49,\"Rb-p(R1,C1)\",20.01,0.18,\n" }
+  })
+}
+
+const poor_conductor = """
+  frequency_hz,real_ohm,imag_ohm
+  3000,2.2031e+05,-5766.2
+  1000,2.1978e+05,-15793
+  300,2.1965e+05,-53076
+  100,2.2007e+05,-1.5949e+05
+  30,2.1887e+05,-5.3035e+05
+  """
+
+test "a row's label may be empty, and its numbers are written as in the report" with scenarios {
+  with_tool(() => {
+    expect run_command("- --gap-cm 0.1 --area-cm2 2 -m Rb-C --row ''", input: poor_conductor)
+      == CommandResult { stdout: ",2.274e-4,Rb-C,219900,0.17,\n" }
+  })
+}
+
+test "a row has the reason in place of a withheld conductivity" with scenarios {
+  with_tool(() => {
+    expect run_command("- {coin} -m Rb-C --lead-ohms 0.3 --row '-20 C'", input: half_ohm)
+      == CommandResult {
+        exit_code: 1,
+        stdout: "-20 C,,Rb-C,0.4999,0.15,"
+          + "\"the leads may be off by 0.03000 ohm, which is too much for an Rb of 0.4999 ohm\"\n",
+      }
+  })
+}
+
+const rough_electrodes = """
+  frequency_hz,real_ohm,imag_ohm
+  1000000,49.968,-0.25944
+  300000,50.198,-0.62643
+  100000,50.344,-1.2635
+  30000,51.015,-2.8482
+  10000,52.348,-6.9364
+  3000,55.906,-18.094
+  1000,64.053,-43.497
+  300,86.773,-114.08
+  100,139.53,-274.53
+  """
+
+test "a row has the closest model if none is adequate" with scenarios {
+  with_tool(() => {
+    expect run_command("- {cell} -m Rb-C --row 'cell 7'", input: rough_electrodes)
+      == CommandResult { exit_code: 1, stdout: "cell 7,,Rb-C,53.36,16.23,no model is adequate\n" }
+  })
+}
+
+test "bad options or input give no row" with scenarios {
+  with_tool(() => {
+    expect run_command("missing.csv {cell} -m Rb-C --row 'cell 8'")
+      == refusal("\"missing.csv\": no such file or folder")
+
+    options = each("--row", "--row a -m Rb-L", "--row a --skip-line 1", "--row a --tolerance 0")
+    outcome = run_command("rough.csv {cell} -m Rb {options}")
+    expect outcome.exit_code == 2 and outcome.stdout == ""
+  })
+}
+
+fn label_read_back(label: Str) -> Text {
+  // The simulated machine takes its arguments in the escaped form that a program gets them in.
+  option = shlex.join(["--row", system.decode_file_name(label)])
+  outcome = run_command("- {cell} -m Rb {option}", input: "frequency_hz,real_ohm,imag_ohm\n")
+
+  // The header keeps the reader from dropping a byte-order mark.
+  [_, cells] = csv.rows("header\n" + outcome.stdout, ',') else panic("it isn't one row")
+  expect cells[1..] == ["", "", "", "", "these models need at least 2 different usable frequencies"]
+  cells[0]
+}
+
+test "a label may look like an option, or hold a line break" with scenarios {
+  with_tool(() => {
+    label =
+      each("-dry", "--help", "--", "-", "-m", "=1", " a ", "a\r\nb\n", "\u{feff}a", "\u{10fe80}")
+    expect label_read_back(label) == label
+  })
+}
+
+test "any label reads back" (label: Text) with scenarios {
+  // No command line can hold a zero byte.
+  typed = label.replace("\0", "")
+  with_tool(() => { expect label_read_back(typed) == typed })
+}
+
+test "with any other option, the row says what the report does" with scenarios {
+  with_short(coin_short, () => {
+    option = each(
+      "",
+      "--tolerance 0.01",
+      "--max-misfit 0.1",
+      "--min-hz 1e4",
+      "--max-hz 300",
+      "--skip-line 4",
+      "--lead-ohms 0.3",
+      "--short short.csv --lead-error 50",
+    )
+
+    command = "- {coin} -m Rb-C -m 'Rb - CPE' {option}"
+    whole = run_command(command, input: coin_cell)
+    brief = run_command("{command} --row a", input: coin_cell)
+    [[_, conductivity, model, bulk_ohms, misfit, reason]] =
+      csv.rows(brief.stdout, ',') else panic("it isn't one row of six cells")
+    expect brief.exit_code == whole.exit_code
+    expect (conductivity == "") == (reason != "")
+    expect whole.stdout.lines()[0]
+      == if reason == "" {
+        "Conductivity: {conductivity} mS/cm"
+      } else {
+        "Conductivity withheld: {reason}."
+      }
+
+    if whole.stdout.contains("\nModels, ") {
+      expect whole.stdout.contains(": {model}\n")
+      expect whole.stdout.lines().map(line => line.words().list()).any(words => {
+        words.size == 5 and words[0] == model and words[2] == "{misfit}%" and words[4] == bulk_ohms
+      })
+    } else {
+      expect model == "" and bulk_ohms == "" and misfit == ""
+    }
   })
 }

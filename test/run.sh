@@ -47,9 +47,18 @@ test $code = 1
 grep -q '^Conductivity withheld' report
 if grep -q 'mS/cm' report; then exit 1; fi
 
-# A report that couldn't be written isn't a success.
+# A row has the report's conductivity, and its label byte for byte, even in Latin-1.
+label=$(printf '25 \260C')
+fit short.csv --row "$label" > row
+test "$(LC_ALL=C cut -d , -f 1 row)" = "$label"
+test "Conductivity: $(LC_ALL=C cut -d , -f 2 row) mS/cm" = "$(head -n 1 first)"
+
+# A report or a row that couldn't be written isn't a success.
 if [ -w /dev/full ]; then
   code=0
   fit short.csv > /dev/full 2> error || code=$?
+  test $code = 3
+  code=0
+  fit short.csv --row a > /dev/full 2> error || code=$?
   test $code = 3
 fi
