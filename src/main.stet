@@ -163,7 +163,7 @@ fn read_sweep(options: Options, limits: Limits, leads: Leads?) -> Sweep {
   measured
 }
 
-data Output { stdout: List<u8>, code: u8 }
+data Output { stdout: List<u8>, stderr: Text = "", code: u8 }
 
 fn run(options: Options) -> Output {
   // The report or the row, and the exit code, are of the one analysis.
@@ -173,8 +173,10 @@ fn run(options: Options) -> Output {
       result.code == (if outcome is :fitted(_, :determined(_, _)) { 0 } else { 1 })
         and if options.row is some(label) {
           result.stdout == report.row(system.raw_name_bytes(label.text()), outcome, limits)
+            and result.stderr == report.left_out_of_row(label.text(), measured, leads)
         } else {
           result.stdout == report.text(measured, outcome, limits, leads).bytes
+            and result.stderr.is_empty()
         }
     }
   }
@@ -208,8 +210,12 @@ fn run(options: Options) -> Output {
   label = options.row?.text()
     else return Output { stdout: report.text(measured, outcome, limits, leads).into_bytes(), code }
 
-  // A label that's a file's name may not be UTF-8.
-  Output { stdout: report.row(system.raw_name_bytes(label), outcome, limits), code }
+  Output {
+    // A label that's a file's name may not be UTF-8.
+    stdout: report.row(system.raw_name_bytes(label), outcome, limits),
+    stderr: report.left_out_of_row(label, measured, leads),
+    code,
+  }
 }
 
 fn main() -> u8 {
@@ -225,8 +231,15 @@ fn main() -> u8 {
     result == 3 or (result == outcome.code and io.printed() == outcome.stdout)
   }
 
+  // The lines that are left out of a row are listed.
+  claim after run(_) returned outcome {
+    outcome.stderr.is_empty()
+      or any io.print_error(text) returned _ { text == outcome.stderr.trim_suffix("\n") }
+  }
+
   options = cli.read<Options>("eisfit") catch e { return cli.report(e) }
   output = run(options) catch e { return io.report(bad_input, "eisfit: {e.message}") }
+  if not output.stderr.is_empty() { io.print_error(output.stderr.trim_suffix("\n")) }
   io.with_stdout(add => add(output.stdout)) catch e {
     return io.report(output_lost, "eisfit: the report is incomplete: {e}")
   }

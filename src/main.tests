@@ -874,3 +874,38 @@ test "with any other option, the row says what the report does" with scenarios {
     }
   })
 }
+
+test "the lines that are left out of a row are listed on standard error" with scenarios {
+  with_short(rough_short, () => {
+    command = "- {coin} -m Rb-C --short short.csv --max-hz 500000 --row '25 C'"
+    outcome = run_command(command, input: rising_leads)
+    expect outcome.exit_code == 0 and outcome.stdout == "25 C,0.4165,Rb-C,3.001,0.10,\n"
+    expect outcome.stderr == """
+      Frequencies for "25 C": 7 used, 2 left out
+        line       Hz  reason
+           2  1000000  above --max-hz
+           3   300000  above the short's highest frequency
+      Short's frequencies for "25 C": 3 used, 2 left out
+        line    Hz  reason
+           5  3000  a value is missing or isn't a number
+           6    10  a negative real part, which no passive cell has
+
+      """
+  })
+}
+
+test "a row's left-out lines are the report's, whether or not anything is fitted" with scenarios {
+  with_short(rough_short, () => {
+    (command, input) = each(
+      ("rough.csv {cell} -m Rb-C", ""),
+      ("rough.csv {cell} -m Rb-C --min-hz 1e5", ""),
+      ("- {coin} -m Rb-C --short short.csv", three_points),
+    )
+
+    whole = run_command(command, input: input)
+    left_out = whole.stdout.cut_text("\nFrequencies: ").1 else panic("it's missing")
+    listed = numbered_rows(run_command("{command} --row a", input: input).stderr)
+    expect whole.stderr == "" and not listed.is_empty()
+    expect listed == numbered_rows(left_out.cut('\n').1 else "")
+  })
+}

@@ -108,6 +108,33 @@ pub fn row(label: [u8], analysis: Analysis, limits: Limits) -> List<u8> {
   ])
 }
 
+// A row has no cell for the lines that were left out, so they're listed beside it.
+pub fn left_out_of_row(label: Str, sweep: Sweep, leads: Leads?) -> Text {
+  claim result.is_empty()
+    == (sweep.left_out.is_empty() and not (leads?.short is some(short) and short.left_out.size > 0))
+
+  claim sweep.left_out.is_empty() or any indented_table(rows, _) returned printed {
+    lists_left_out(rows, sweep.left_out) and result.contains(printed)
+  }
+
+  claim if leads?.short is some(short) and not short.left_out.is_empty() {
+    any indented_table(rows, _) returned printed {
+      lists_left_out(rows, short.left_out) and result.ends_with(printed)
+    }
+  }
+
+  var listing = ""
+  if not sweep.left_out.is_empty() {
+    listing.add(sweep_section("Frequencies for \"{label}\"", sweep))
+  }
+
+  if leads?.short is some(short) and not short.left_out.is_empty() {
+    listing.add(sweep_section("Short's frequencies for \"{label}\"", short))
+  }
+
+  listing
+}
+
 // What the report's first line and the row both say.
 type Finding = conductivity(ms_per_cm: Text) | withheld(reason: Text)
 

@@ -34,6 +34,13 @@ grep -q '^Conductivity: 31.[23]. mS/cm$' report
 grep -q '^Frequencies: 4999 used, 1 left out$' report
 test "$(tail -n 1 report)" = "Short's frequencies: 50000 used, 0 left out"
 
+# Its row is one line, however many readings are left out, and each of those is still listed.
+"$PROGRAM" long.csv --gap-cm 1 --area-cm2 2 -m 'Rb-p(R1,C1)' --max-hz 1000 --row long \
+  > row 2> left_out
+test "$(wc -l < row)" = 1
+grep -q '^long,2[45]\...,"Rb-p(R1,C1)",' row
+test "$(grep -c 'above --max-hz$' left_out)" = 2000
+
 # A pipe gives the same report as a file, and so does a second run.
 sweep 50 > short.csv
 fit short.csv > first
