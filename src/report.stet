@@ -13,7 +13,8 @@ pub fn text(sweep: Sweep, analysis: Analysis, limits: Limits, leads: Leads? = no
   claim if analysis is :fitted(_, :determined(_, siemens_per_cm)) {
     result.starts_with("Conductivity: {significant(siemens_per_cm * 1000)} mS/cm\n")
   } else {
-    result.starts_with("Conductivity withheld: ")
+    finding(analysis, limits) is :withheld(reason)
+      and result.starts_with("Conductivity withheld: {reason}.\n")
   }
 
   // One table has a row for each used point, and another a row for each line that's left out.
@@ -70,7 +71,10 @@ pub fn row(label: [u8], analysis: Analysis, limits: Limits) -> List<u8> {
     scan(result).cells[1] == significant(siemens_per_cm * 1000).bytes
       and scan(result).cells[5].is_empty()
   } else {
-    scan(result).cells[1].is_empty() and not scan(result).cells[5].is_empty()
+    scan(result).cells[1].is_empty()
+      and finding(analysis, limits) is :withheld(reason)
+      and scan(result).cells[5] == reason.bytes
+      and not reason.is_empty()
   }
 
   // The model is the one that the report shows in full.
@@ -293,13 +297,15 @@ pub proof fn row_agrees_with_report(
   limits: Limits,
   leads: Leads?,
 ) {
-  cells = scan(row(label, analysis, limits)).cells
-  report = text(sweep, analysis, limits, leads)
-
-  claim if cells[1].is_empty() {
-    report.bytes.starts_with("Conductivity withheld: ".bytes + cells[5] + ".\n".bytes)
-  } else {
-    report.bytes.starts_with("Conductivity: ".bytes + cells[1] + " mS/cm\n".bytes)
+  claim if row(label, analysis, limits) returns line
+      and text(sweep, analysis, limits, leads) returns report {
+    cells = scan(line).cells
+    if cells[5].is_empty() {
+      report.bytes.starts_with("Conductivity: ".bytes + cells[1] + " mS/cm\n".bytes)
+    } else {
+      cells[1].is_empty()
+        and report.bytes.starts_with("Conductivity withheld: ".bytes + cells[5] + ".\n".bytes)
+    }
   }
 }
 
