@@ -27,7 +27,7 @@ that wasn't. The low end of the same sweep fits just as well, but gives no condu
     Conductivity withheld: the sweep doesn't determine Rb, as Rb-CPE fits about as well with 45.98 ohm as with 48.28.
 
 It exits with 0 if it reports a conductivity, 1 if it withholds it, 2 for bad options or input, and
-3 if the report couldn't be written. `--help` lists the options.
+3 if the report or the row couldn't be written. `--help` lists the options.
 
 ## The sweep
 A file, or `-` for standard input, with commas or tabs between cells. Its header names the columns
@@ -71,6 +71,39 @@ shorted cell too:
 Each model is then fitted in series with that resistance and with `leads.L`, an inductance of 0 to
 10 µH that counts as one more parameter. Inductive readings are used, unless they're more inductive
 than 10 µH and the noise can explain.
+
+## One row for a spreadsheet
+`--row LABEL` prints one line of CSV in place of the report, with no header. It works with every
+other option, and the exit codes are the same. Bad options or input give no row.
+
+| Column | What it holds |
+|-|-|
+| 1. label | `LABEL`, which is any text, or `''` for none |
+| 2. conductivity | in mS/cm, or nothing if it's withheld |
+| 3. model | the simplest adequate one, or else the closest |
+| 4. Rb | that model's, in ohms |
+| 5. misfit | that model's, in percent |
+| 6. reason | why the conductivity is withheld, in the report's words, or nothing if it isn't |
+
+Numbers are written as in the report. If no model was fitted, columns 3 to 5 are empty. A cell is in
+double quotes only if it holds a comma, a double quote, a line feed or a carriage return.
+
+    echo 'label,conductivity (mS/cm),model,Rb (ohm),misfit (%),reason' > study.csv
+    for sweep in sweeps/*.csv; do
+      tmp/main "$sweep" --gap-cm 0.5 --area-cm2 2 -m Rb-C -m Rb-CPE \
+        --row "$(basename "$sweep" .csv)" >> study.csv
+    done
+
+A row with a conductivity, and one without:
+
+    25 C,0.6249,Rb-CPE,2.000,0.17,
+    cell 7,,Rb-C,53.36,16.23,no model is adequate
+
+Any lines of the sweep or the short that were left out are listed on standard error, under the
+label. To keep that list, end the loop with `done 2> left_out.txt`, but not with `2>&1`.
+
+The label is written as you give it. So a spreadsheet may take one that starts with `=`, `+`, `-` or
+`@` for a formula, unless you import that column as text.
 
 ## Models
 A dash joins parts in series, and `p(a,b,…)` in parallel. Number the elements that would otherwise
@@ -168,13 +201,26 @@ real measurements.
 **The report**
 - Proved: the cell, limits, candidates, leads and filters in the options are the ones that are
   used, on all of the input. The first line gives the verdict's conductivity, or else says that it's
-  withheld. Unless output is lost, the whole report is printed, with exit code 0 or 1 to match.
+  withheld. Unless output is lost or you ask for a row, the whole report is printed, with exit code
+  0 or 1 to match.
 - Proved: one table has a row for each used point, and another a row for each line that's left out,
   with its reason. A third has the short's left-out lines. The leftovers that are shown are those of
   the verdict's model, point by point.
 - Only tested: parsing the options, laying rows out as text, rounding, that a fit's sections are all
   there, the leads' paragraph, the counts of used lines, the tables of models and of values, and the
   wording and names of a reason to withhold.
+
+**The row**
+- Proved: whatever the label, model or reason, it reads back as one row of six cells, by the rules
+  of RFC 4180 with a line feed at the end. The first cell is the label.
+- Proved: it has the same conductivity as the report's first line and no reason, or else no
+  conductivity and that line's reason. Its model, Rb and misfit are those of the model that the
+  report shows in full, or empty if none was fitted.
+- Proved: unless output is lost, standard output gets that row alone, with the report's exit code.
+  A table of the sweep's left-out lines, and one of the short's, is sent to standard error if there
+  are any. Nothing checks that it arrives.
+- Only tested: that no other cell is quoted, that the label is taken from the command line
+  unchanged, that bad input prints no row, and how numbers are rounded and written.
 
 The search makes twelve random starts for each parameter, four of them partly above the sweep, and
 then a few from its best fit, with Rb and another resistor exchanged or with a `Ws` or `Wo` made
