@@ -154,9 +154,14 @@ Beyond the first three of these, a conductivity can be wrong with no warning.
 - **The noise and the doubt are each held to the tolerance,** and aren't added together.
 
 ## What's proved, and what's only tested
-The proofs hold for any fits that the search comes up with. They don't say that it finds good ones,
-or that a run ends with a report and not an error. Those are tested, on simulated cells and on no
-real measurements.
+The proofs show that the verdict follows from the fits that the search finds. They don't show that
+it finds every fit that matters, so **it isn't proved that a reported conductivity is right.** Nor
+is it proved that a run ends with a report and not an error. Both are tested, on simulated cells and
+on no real measurements. REVIEWS.md has two cells with two arcs each, whose leads make the answer 3
+and 20 times too low with no warning.
+
+A *rival* is a fit of the same model that's about as good, but whose Rb is off by the tolerance or
+more. A *refit* fits a model again, starting from its best fit, with the leads off by the doubt.
 
 **Reading the sweep and the short**
 - Proved: each nonblank line after the header is either used or left out, exactly once. A used
@@ -165,9 +170,9 @@ real measurements.
   of it.
 - Proved: the doubt is `--lead-error` of the leads' resistance, and no `--min-hz`, `--max-hz` or
   `--skip-line` applies to the short.
-- Only tested: splitting the text into lines and cells, reading a number, and which reason a line
-  gets if it's damaged or several apply. Also the short's averages, its interpolation, and its
-  highest and lowest frequencies.
+- Only tested: opening the file, splitting its text into lines and cells, reading a number, and
+  which reason a line gets if it's damaged or several apply. Also the short's averages, its
+  interpolation, and its highest and lowest frequencies.
 
 **Fitting**
 - Proved: every candidate's search is given all of the used points and no others, with your leads,
@@ -176,24 +181,28 @@ real measurements.
   returned. The Rb that the verdict goes by is the `Rb` among those values, and the misfit is the
   root mean square of those leftovers.
 - Proved: no fitted resistance is negative, whatever the leads.
-- Proved: a rival Rb is looked for in every fit, at your tolerance. If the search comes upon one
-  that fits about as well, the verdict is told. It's also told of a refit for the doubt in each
-  direction.
+- Proved: a rival is looked for in every fit, at your tolerance, and one that's found counts in the
+  verdict. If there's any doubt in the leads, each model is refitted in both directions.
 - Checked on every call: each fitted value is a number, and those that aren't resistances aren't
   negative either. The program stops if that fails.
-- Only tested: the circuit that a model's text stands for, the elements' formulas and the C calls,
-  and so that the values do give those leftovers. Also finding the best fit, finding a rival, with
-  the leads' inductance or without, and how much worse still counts as "about as well". Also taking
-  the leads' resistance out, the value of `leads.L`, and that a refit finds how far the doubt moves
-  Rb.
+- Only tested: the arithmetic of a fit. That's the circuit that a model's text stands for, the
+  elements' formulas, the C calls, taking the leads' resistance out, the value of `leads.L`, and
+  that a leftover is (measured − fitted) / |Z| for the values shown.
+- Only tested: finding the best fit, finding a rival, how much worse still counts as "about as
+  good", and that a refit finds how far the doubt moves Rb. A rival that needs the leads' inductance
+  can be missed, and so can a large move.
 
 **The verdict**
-- Proved: once the sweep is fitted, a conductivity is given exactly when some model is adequate, no
-  two adequate models disagree beyond the tolerance, no rival Rb was found for any of them, no
-  line that's left out as inductive has a real part, less the leads' resistance, well below the
-  chosen model's Rb, and neither the doubt nor a refit for it moves that Rb beyond the tolerance.
-- Proved: it's gap / (area × Rb), for the adequate model with the fewest parameters. A tie goes to
-  the closer fit, and then to the earlier.
+- Proved: once the sweep is fitted, a conductivity is given exactly when all of these hold:
+  - Some model is adequate, and no two adequate models disagree beyond the tolerance.
+  - No rival was found for any adequate model.
+  - No line that's left out as inductive has a real part well below the chosen model's Rb. The
+    leads' resistance comes off that part first, and a negative result doesn't count.
+  - The chosen model's Rb stays within the tolerance when the doubt is subtracted from it, and in
+    both of its refits. This is all that's proved of the rule that the doubt can't move the answer
+    too far.
+- Proved: the conductivity is gap / (area × Rb), for the adequate model with the fewest parameters.
+  A tie goes to the closer fit, and then to the earlier.
 - Proved: a verdict that withholds it picks out what's to blame: two different adequate models that
   disagree, an adequate one with its rival Rb, such an inductive line, the doubt, or the closest
   model if none is adequate.
@@ -201,8 +210,8 @@ real measurements.
 **The report**
 - Proved: the cell, limits, candidates, leads and filters in the options are the ones that are
   used, on all of the input. The first line gives the verdict's conductivity, or else says that it's
-  withheld. Unless output is lost or you ask for a row, the whole report is printed, with exit code
-  0 or 1 to match.
+  withheld. Unless you ask for a row or the exit code is 3, the whole report is printed, with exit
+  code 0 or 1 to match.
 - Proved: one table has a row for each used point, and another a row for each line that's left out,
   with its reason. A third has the short's left-out lines. The leftovers that are shown are those of
   the verdict's model, point by point.
@@ -216,9 +225,9 @@ real measurements.
 - Proved: it has the same conductivity as the report's first line and no reason, or else no
   conductivity and that line's reason. Its model, Rb and misfit are those of the model that the
   report shows in full, or empty if none was fitted.
-- Proved: unless output is lost, standard output gets that row alone, with the report's exit code.
-  A table of the sweep's left-out lines, and one of the short's, is sent to standard error if there
-  are any. Nothing checks that it arrives.
+- Proved: unless the exit code is 3, standard output gets that row alone, with the report's exit
+  code. Any left-out lines of the sweep or the short are sent to standard error. Nothing checks that
+  they arrive.
 - Only tested: that no other cell is quoted, that the label is taken from the command line
   unchanged, that bad input prints no row, and how numbers are rounded and written.
 
