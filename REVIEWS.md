@@ -90,3 +90,80 @@ These may be deliberate, but each could hurt. README.md or NOTES.md names the la
   sweep as its own short, and closed or full outputs.
 - A few sweeps with 15 to 100 µH, or with a shared phase error of up to 1%. Each was withheld or
   within the tolerance.
+
+## 2027-01-07, second review, of commit 0d23c75
+One new bug, which gives a wrong conductivity with exit code 0. The code is the same as above, so
+bugs 1 and 2 still stand. All sweeps are simulated, and every command also has
+`--gap-cm 1 --area-cm2 1`.
+
+### Bug 3: with no leads and no noise, a cell with `Ws` gets a conductivity 16 times too low
+The cell is `p(Rb,C1)-p(R1-Ws,CPE)`, with Rb 1000 ohm, C1 2 µF, R1 5000 ohm, Ws.R 20000 ohm,
+Ws.tau 0.06 s, Q 2e-6 and n 0.7.
+
+    frequency_hz,real_ohm,imag_ohm
+    1000000,3.9651,-7.832
+    300000,9.2368,-18.235
+    100000,20.043,-39.404
+    30000,47.162,-91.392
+    10000,104.12,-195.35
+    3000,252.22,-439.34
+    1000,570.2,-882.17
+    300,1362.7,-1749.3
+    100,2870.4,-2900.7
+    30,5317.7,-4291.5
+    10,8740.3,-7034.8
+
+- **Run:** `-m 'p(Rb,C1)-p(R1-Ws,CPE)'`
+- **Right answer:** withheld, by rule 3 of NOTES.md, since this model fits exactly at the true
+  1.000 mS/cm, and nearly as well at a sixteenth of that. The program agrees if the same circuit is
+  written as `p(Rb,C1)-p(Ws-R1,CPE)`. It then finds a misfit of 0.00%, and withholds because it
+  "fits about as well with 15760 ohm as with 999.8".
+- **What it did:** `Conductivity: 0.06344 mS/cm`, from Rb 15760 ohm and a misfit of 0.13%. Nothing
+  in the report looks wrong. It's as far off at ten points a decade, with or without 0.2% noise.
+- **How often:** I drew 4,000 noise-free cells to provoke it, with two overlapping arcs and finite
+  diffusion. Of 1,177 answers, 21 were off by more than 6%, and 11 of those were too low by 2.5 to
+  16 times. All 21 had `p(R1-Ws,CPE)`, with n from 0.7 to 0.9. With ten points a decade and 0.2%
+  noise, 15 of the 21 were still wrong.
+- **Also seen:** seven exact sweeps got "no model is adequate" from their own model, each with `Ws`
+  inside `p(…,CPE)`. README.md does say that the search can miss the best fit, but I count bug 3
+  all the same, since it breaks rule 3.
+
+### For the owner to decide
+These are new, and may be deliberate, but each could hurt.
+- **Two different sweeps in one file can be averaged.** Take `Rb-CPE` with Q 2e-6 and n 0.9, from
+  1 kHz to 0.1 Hz at ten points a decade. Rb 40 ohm gives 25.00 mS/cm, and 60 gives 16.67. The two
+  files joined give 20.10, with a misfit of 1.34%. The second header is listed only as a line that
+  isn't a number. Should a second header, or repeats that disagree, withhold the answer?
+- **Noise can turn "withheld" into a wrong answer, if the candidate is slightly wrong.** Take
+  `Rb-p(R1,CPE)` with Rb 1000 ohm, R1 2000 ohm, Q 2e-8 and n 0.95, from 10 kHz to 1 Hz at ten points
+  a decade, and `-m 'Rb-p(R1,C1)'`. Without noise it's withheld. With 0.7% noise, 60 of 100 sweeps
+  got an answer, from an Rb that was 9 to 16% too high. Adding the true model withheld all 100.
+- **One bad reading can move the answer beyond the tolerance.** Take 10 ohm and 1 µF, from 10 kHz to
+  10 Hz at ten points a decade, and `-m Rb-C`. If the top real part reads 8 for 10, it gives
+  107.5 mS/cm for 100. The report shows that line's leftover of 7.31%, but a row doesn't.
+- **A reading that's commented out with `#` is still used, if the first column is an ignored one,**
+  such as a point number. So commenting out that bad reading still gives 107.5. If the frequency
+  comes first, the line is left out, and the answer is 100.0.
+- **A quote in an ignored column loses the line, even between tabs.** With a note of `1/2" cell` on
+  each line, all are left out as "its cells don't match the header's", though the cells do match in
+  number. README.md says that other columns are ignored.
+- **A comment that a spreadsheet has put in quotes is taken for the header.** With `"# a, b",,` or a
+  blank `,,` above it, a good header gets "the header needs one column named frequency_hz".
+
+### What else was tried
+Errors here are in Rb, and I looked for any that were more than 1.1 times the tolerance.
+- 8,900 cells of 28 circuits, most with Rb inside a parallel part, at tolerances of 1 to 50%. And
+  5,500 sweeps that were linear, had a gap, repeated one frequency 100 times, spanned 11 decades or
+  had the fewest points allowed. No answer was wrong.
+- 8,000 cells with overlapping arcs or parts that can change places. One was wrong, which is bug 3.
+- 13,400 cells with leads that were exact or off by less than the doubt, most with several
+  candidates. Two answers were off, by under 7%. Rerunning 2,810 answers with the leads at each end
+  of the doubt moved none too far.
+- 21,900 sweeps with the wrong sign, a glitch, a loose `--max-misfit` or up to 9 µH. Four with a
+  glitch were off by 6 to 13%. One more was 37% off, and looks like bug 1, though it had 1 µH and
+  went no higher than 10 kHz.
+- 3,500 answers rerun at wider tolerances. One, with bug 3's circuit, was withheld only at 100%.
+- Every Unicode character in a label, odd spellings of models and numbers, pipes for both files, a
+  file name that isn't UTF-8, and a link to the program. Also 60 runs appending to one file at once,
+  a run suspended for 70 s, a missing `main.foreign`, and 100,000 points, which took 30 s with
+  `Rb-CPE`. None went wrong.
