@@ -15,6 +15,7 @@ pub data Point { line: Int, hz: Magnitude, ohms: Complex }
 pub data LeftOut { line: Int, hz: F64?, ohms: Complex?, reason: Reason }
 
 pub table Reason | message: Str {
+  commented_out  | "commented out"
   skipped        | "named by --skip-line"
   bad_cells      | "its cells don't match the header's"
   not_a_number   | "a value is missing or isn't a number"
@@ -191,6 +192,14 @@ pub fn read(lines: [Str], filter: Filter) -> Sweep {
       }
   }
 
+  // A line that's commented out is never used, and is listed as that whatever else is true of it.
+  claim if succeeds {
+    (every point in result.used { not lines[point.line - 1].starts_with("#") })
+      and every entry in result.left_out {
+        (entry.reason == :commented_out) == lines[entry.line - 1].starts_with("#")
+      }
+  }
+
   // The noise is judged by comparing neighbors, so the order matters.
   claim if succeeds {
     every i in 1..result.used.size { result.used[i - 1].hz >= result.used[i].hz }
@@ -245,7 +254,7 @@ spec fn applies(reason: Reason, line: Int, hz: F64, ohms: Complex, filter: Filte
   size = ohms.re.hypot(ohms.im)
   match reason {
     :skipped => filter.skipped_lines.has(line)
-    :bad_cells | :not_a_number => false
+    :commented_out | :bad_cells | :not_a_number => false
     :bad_frequency => not (1e-30 <= hz <= 1e30)
     :bad_impedance => not (1e-30 <= size <= 1e30)
     :below_window => filter.min_hz is some(lowest) and hz < lowest
