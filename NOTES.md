@@ -16,6 +16,7 @@
 7. I get no conductivity that the doubt in my leads could move by more than my tolerance.
 8. My row has a conductivity exactly when the report would, and it's the same one.
 9. Whatever my label, models or reason, the row reads back as its six cells.
+10. A line that I comment out is listed, and never used.
 
 ## Other rules
 The owner has settled these. README.md gives the limits that they put on rule 3.
@@ -74,5 +75,7 @@ And the rest:
 - A fit whose Rb is twice the tolerance away may be worse by twice as much, and still count.
 - Without `--lead-ohms` or `--short`, the leads' inductance can only withhold a conductivity. No
   value or leftover that's shown has it.
+- A line is commented out only if `#` is its first character, with no space or quote before it.
+  That reason comes before all others, and the line is listed with `?` for its frequency.
 - A line ends with LF, CR LF or CR alone.
 - `--skip-line` counts every line of the sweep from 1, and refuses a line that isn't a measurement.

@@ -36,7 +36,8 @@ Other columns are ignored, and so are `#` comments above the header.
 
 Damaged and impossible readings are left out, and so are inductive ones unless you give the leads.
 To leave out others, such as a spike at the mains frequency, use `--min-hz`, `--max-hz` or
-`--skip-line`.
+`--skip-line`, or put `#` at the very start of the line. That works in the short too, and the line
+is listed as "commented out".
 
 ## The leads
 Without `--short` or `--lead-ohms`, the leads' resistance counts as electrolyte, with no warning.
@@ -168,6 +169,8 @@ more. A *refit* fits a model again, starting from its best fit, with the leads o
   point holds its own line's numbers, from the columns that the header names and with its sign. A
   line is left out exactly when it's damaged or some other reason applies, and that reason is true
   of it.
+- Proved: a line below the header that starts with `#` is never used, and is listed as commented
+  out, whatever else is true of it.
 - Proved: the doubt is `--lead-error` of the leads' resistance, and no `--min-hz`, `--max-hz` or
   `--skip-line` applies to the short.
 - Only tested: opening the file, splitting its text into lines and cells, reading a number, and

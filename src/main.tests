@@ -955,3 +955,11 @@ test "a reading that's commented out isn't used, though its first column is igno
     expect numbered_rows(outcome.stderr) == ["2 ? commented out"]
   })
 }
+
+test "a reading of the short that's commented out is listed, and isn't used" with scenarios {
+  with_short("point,frequency_hz,real_ohm,imag_ohm\n1,1e6,0.3,0\n#2,10,9,0\n", () => {
+    lines = run_command("- {coin} -m Rb-CPE --short short.csv", input: coin_cell).stdout.lines()
+    expect lines[2] == "Leads: 0.3000 ohm, give or take 0.03000"
+    expect lines.last() == "     3   ?  commented out"
+  })
+}

@@ -91,9 +91,15 @@ fn Layout.of_header(header: Str) -> Layout {
 }
 
 // What could be read from one line.
-type Reading = complete(F64, Complex) | damaged(F64?, Reason)
+type Reading = complete(F64, Complex) | incomplete(F64?, Reason)
 
+// A comment's cells aren't read, since the # may be in a column that's ignored.
 fn Layout.read(self, line: Str) -> Reading {
+  if line.starts_with("#") { return :incomplete(none, :commented_out) }
+  @read_cells(line)
+}
+
+fn Layout.read_cells(self, line: Str) -> Reading {
   claim (result is :complete(_, _))
     == [@frequency, @real, @imaginary].all(column => @number_at(line, column) is not none)
 
@@ -102,16 +108,16 @@ fn Layout.read(self, line: Str) -> Reading {
       and identical(@number_at(line, @real), ohms.re)
       and @number_at(line, @imaginary) is some(im)
       and identical(im * @imaginary_sign, ohms.im)
-    :damaged(hz, reason) =>
+    :incomplete(hz, reason) =>
       identical(@number_at(line, @frequency), hz) and reason is :bad_cells | :not_a_number
   }
 
-  cells = cells_of(line, @separator) else return :damaged(none, :bad_cells)
-  if cells.size != @width { return :damaged(none, :bad_cells) }
+  cells = cells_of(line, @separator) else return :incomplete(none, :bad_cells)
+  if cells.size != @width { return :incomplete(none, :bad_cells) }
 
-  hz = cells[@frequency].trim().to_float() else return :damaged(none, :not_a_number)
-  re = cells[@real].trim().to_float() else return :damaged(hz, :not_a_number)
-  im = cells[@imaginary].trim().to_float() else return :damaged(hz, :not_a_number)
+  hz = cells[@frequency].trim().to_float() else return :incomplete(none, :not_a_number)
+  re = cells[@real].trim().to_float() else return :incomplete(hz, :not_a_number)
+  im = cells[@imaginary].trim().to_float() else return :incomplete(hz, :not_a_number)
   :complete(hz, Complex { re, im: im * @imaginary_sign })
 }
 
@@ -150,7 +156,7 @@ fn Filter.judge(self, line: Int, reading: Reading) -> Use {
 
   is_skipped = @skipped_lines.has(line)
   match reading {
-    :damaged(hz, reason) => :left_out(LeftOut { line, hz, ohms: none, reason })
+    :incomplete(hz, reason) => :left_out(LeftOut { line, hz, ohms: none, reason })
     :complete(hz, ohms) if is_skipped => :left_out(LeftOut { line, hz, ohms, reason: :skipped })
     :complete(hz, ohms) => match @objection(hz, ohms) {
       some(reason) => :left_out(LeftOut { line, hz, ohms, reason })
@@ -276,7 +282,7 @@ spec fn is_rightly_used(point: Point, reading: Reading, filter: Filter) -> Bool 
 
 spec fn is_rightly_left_out(entry: LeftOut, reading: Reading, filter: Filter) -> Bool {
   match reading {
-    :damaged(hz, reason) => identical(entry.hz, hz) and entry.reason == reason
+    :incomplete(hz, reason) => identical(entry.hz, hz) and entry.reason == reason
     :complete(hz, ohms) => identical(entry.hz, hz)
       and identical(entry.ohms, ohms)
       and applies(entry.reason, entry.line, hz, ohms, filter)

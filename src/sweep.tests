@@ -26,10 +26,22 @@ expect read(["{header},minus_imag_ohm"], Filter {}) fails HeaderError.imaginary
 
 test "each unusable line gets its reason" {
   expect reason_for(each("10,5", "10,5,5,-2,1", "10,\"5,-2")) == :bad_cells
-  expect reason_for(each("x,5,-2", "10,,-2", "10,5,nan", "#10,5,-2")) == :not_a_number
+  expect reason_for(each("x,5,-2", "10,,-2", "10,5,nan")) == :not_a_number
   expect reason_for(each("0,5,-2", "-10,5,-2", "9.9e37,5,-2")) == :bad_frequency
   expect reason_for(each("10,0,0", "10,9.9e37,-2")) == :bad_impedance
   expect reason_for("10,5,-2", Filter { skipped_lines: [2] }) == :skipped
+}
+
+test "being commented out comes before every other reason" {
+  line = each("#", "# a note", "#10,5,-2", "#10,\"5", "#0,0,0")
+  filter = Filter { skipped_lines: each([], [2]) }
+  expect read([header, line], filter).left_out
+    == [LeftOut { line: 2, hz: none, ohms: none, reason: :commented_out }]
+}
+
+test "a # comments a line out only as its first character" {
+  sweep = read(["note,{header}", "#1,10,5,-2", "cell #2,10,5,-2", " #3,10,5,-2"], Filter {})
+  expect sweep.used.map(point => point.line) == [3, 4]
 }
 
 test "the window includes its ends" {
