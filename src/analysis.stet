@@ -29,6 +29,9 @@ pub fn analyze(
       and models.all(model => frequency_count(sweep) > unknowns(model, leads))
   }
 
+  // Readings that may be of two cells are never fitted as one.
+  claim if result is :fitted(_, _) { sweep.left_out.all(entry => entry.reason != :second_header) }
+
   // Every candidate is fitted, and the verdict weighs them all by the user's cell, limits and
   // leads.
   claim if result is :fitted(fits, decided) {

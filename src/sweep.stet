@@ -16,6 +16,7 @@ pub data LeftOut { line: Int, hz: F64?, ohms: Complex?, reason: Reason }
 
 pub table Reason | message: Str {
   commented_out  | "commented out"
+  second_header  | "a second header"
   skipped        | "named by --skip-line"
   bad_cells      | "its cells don't match the header's"
   not_a_number   | "a value is missing or isn't a number"
@@ -206,6 +207,14 @@ pub fn read(lines: [Str], filter: Filter) -> Sweep {
       }
   }
 
+  // Nor is any other line that names the frequency's column, which is listed as a second header.
+  claim if succeeds {
+    (every point in result.used { not is_header(lines[point.line - 1]) })
+      and every entry in result.left_out {
+        (entry.reason == :second_header) == is_header(lines[entry.line - 1])
+      }
+  }
+
   // The noise is judged by comparing neighbors, so the order matters.
   claim if succeeds {
     every i in 1..result.used.size { result.used[i - 1].hz >= result.used[i].hz }
@@ -240,6 +249,10 @@ spec fn times_listed(used: [Point], left_out: [LeftOut], line: Int) -> Int {
   used.count(point => point.line == line) + left_out.count(entry => entry.line == line)
 }
 
+spec fn is_header(line: Str) -> Bool {
+  not line.starts_with("#") and line.lower_ascii().contains("frequency_hz")
+}
+
 spec fn Layout.matches(self, header: Str) -> Bool {
   cells = cells_of(header, @separator) else return false
   names = cells.map(cell => cell.trim().lower_ascii())
@@ -260,7 +273,7 @@ spec fn applies(reason: Reason, line: Int, hz: F64, ohms: Complex, filter: Filte
   size = ohms.re.hypot(ohms.im)
   match reason {
     :skipped => filter.skipped_lines.has(line)
-    :commented_out | :bad_cells | :not_a_number => false
+    :commented_out | :second_header | :bad_cells | :not_a_number => false
     :bad_frequency => not (1e-30 <= hz <= 1e30)
     :bad_impedance => not (1e-30 <= size <= 1e30)
     :below_window => filter.min_hz is some(lowest) and hz < lowest
