@@ -17,6 +17,7 @@
 8. My row has a conductivity exactly when the report would, and it's the same one.
 9. Whatever my label, models or reason, the row reads back as its six cells.
 10. A line that I comment out is listed, and never used.
+11. I get no conductivity from a sweep with a second header.
 
 ## Other rules
 The owner has settled these. README.md gives the limits that they put on rule 3.
@@ -77,5 +78,7 @@ And the rest:
   value or leftover that's shown has it.
 - A line is commented out only if `#` is its first character, with no space or quote before it.
   That reason comes before all others, and the line is listed with `?` for its frequency.
+- A second header is listed with `?` too, and that reason comes next. It needn't look like a header:
+  a reading with `frequency_hz` in a column that's ignored is one.
 - A line ends with LF, CR LF or CR alone.
 - `--skip-line` counts every line of the sweep from 1, and refuses a line that isn't a measurement.

@@ -39,6 +39,10 @@ To leave out others, such as a spike at the mains frequency, use `--min-hz`, `--
 `--skip-line`, or put `#` at the very start of the line. That works in the short too, and the line
 is listed as "commented out".
 
+Give each sweep its own file. Any other line below the header that contains `frequency_hz`, in any
+letter case, is left out as "a second header", and then nothing is fitted. In the short, such a line
+is only listed.
+
 ## The leads
 Without `--short` or `--lead-ohms`, the leads' resistance counts as electrolyte, with no warning.
 Leads of 0.3 ohm make a 2 ohm cell's conductivity 13% too low. To take them out, measure the
@@ -121,6 +125,8 @@ share a name, as in `Rb-p(R1,C1)-p(R2-W,C2)`. Every model has one `Rb`.
 | `Wo` | finite diffusion to a blocking boundary | R coth(√(jωτ)) / √(jωτ) |
 
 ## When the conductivity is withheld
+- **The sweep has a second header,** even if the two sweeps agree or `--skip-line` names that line.
+  This comes before every other reason.
 - **No model is adequate.** The misfit is the root mean square of |measured − fitted| / |measured|,
   and has to be at most `--max-misfit` (2%).
 - **An inductive reading's real part is well below Rb.** The fit has then counted an arc as
@@ -170,7 +176,8 @@ more. A *refit* fits a model again, starting from its best fit, with the leads o
   line is left out exactly when it's damaged or some other reason applies, and that reason is true
   of it.
 - Proved: a line below the header that starts with `#` is never used, and is listed as commented
-  out, whatever else is true of it.
+  out, whatever else is true of it. Any other that contains `frequency_hz` is never used either, and
+  is listed as a second header.
 - Proved: the doubt is `--lead-error` of the leads' resistance, and no `--min-hz`, `--max-hz` or
   `--skip-line` applies to the short.
 - Only tested: opening the file, splitting its text into lines and cells, reading a number, and
@@ -178,6 +185,8 @@ more. A *refit* fits a model again, starting from its best fit, with the leads o
   interpolation, and its highest and lowest frequencies.
 
 **Fitting**
+- Proved: a sweep with a second header gets no fits and no conductivity. That's the reason that's
+  given, with the first such line.
 - Proved: every candidate's search is given all of the used points and no others, with your leads,
   unless the sweep is unfit. Then there are no fits and no conductivity, and the reason is true.
 - Proved: a model's values and leftover errors both come from the best solution that the search

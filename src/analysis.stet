@@ -8,7 +8,7 @@ import ./verdict { Cell, Limits, Verdict }
 
 pub type Analysis = not_fitted(Obstacle) | fitted(List<Fit>, Verdict)
 
-pub type Obstacle = mostly_unphysical | too_few_frequencies(needed: Size)
+pub type Obstacle = second_header(line: Int) | mostly_unphysical | too_few_frequencies(needed: Size)
 
 pub fn analyze(
   sweep: Sweep,
@@ -21,6 +21,9 @@ pub fn analyze(
 
   // A sweep is fitted unless it's unfit, and then the reason that's given is true.
   claim match result {
+    :not_fitted(:second_header(line)) => sweep.left_out.any(
+      entry => entry.reason == :second_header and entry.line == line
+    ) and sweep.left_out.all(entry => entry.reason != :second_header or line <= entry.line)
     :not_fitted(:mostly_unphysical) => is_mostly_unphysical(sweep)
     :not_fitted(:too_few_frequencies(needed)) => frequency_count(sweep) < needed
       and models.any(model => needed == unknowns(model, leads) + 1)
@@ -29,8 +32,9 @@ pub fn analyze(
       and models.all(model => frequency_count(sweep) > unknowns(model, leads))
   }
 
-  // Readings that may be of two cells are never fitted as one.
-  claim if result is :fitted(_, _) { sweep.left_out.all(entry => entry.reason != :second_header) }
+  // Readings that may be of two cells are never fitted as one, and no other reason is given first.
+  claim result is :not_fitted(:second_header(_))
+    or sweep.left_out.all(entry => entry.reason != :second_header)
 
   // Every candidate is fitted, and the verdict weighs them all by the user's cell, limits and
   // leads.
@@ -54,6 +58,11 @@ pub fn analyze(
     identical(target.points, sweep.used)
       and identical(target.leads, leads)
       and tolerance == limits.tolerance
+  }
+
+  headers = sweep.left_out.filter(entry => entry.reason is :second_header)
+  if headers.min_by(entry => entry.line) is some(first) {
+    return :not_fitted(:second_header(first.line))
   }
 
   // If the imaginary part has the wrong sign, all that's left is a flat stretch of the sweep. A

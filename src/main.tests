@@ -1107,3 +1107,20 @@ test "a second header withholds it even if the sweeps agree, or the line is skip
       """
   })
 }
+
+test "the first of several headers is named, before any other reason" with scenarios {
+  with_tool(() => {
+    header = "frequency_hz,real_ohm,imag_ohm\n"
+    readings = each("1,50,0\n2,50,0\n", "1,50,9\n2,-50,0\n", "\n# none\n")
+    expect run_command("- {cell} -m Rb", input: header + readings + header + header).stdout
+      .starts_with("Conductivity withheld: line 4 is a second header")
+  })
+}
+
+test "a second header in the short is only listed" with scenarios {
+  with_short(concat([coin_short, coin_short]), () => {
+    outcome = run_command("- {coin} -m Rb-CPE --short short.csv", input: coin_cell)
+    expect outcome.exit_code == 0 and outcome.stdout.starts_with("Conductivity: 0.6249 mS/cm\n")
+    expect outcome.stdout.lines().last() == "     5   ?  a second header"
+  })
+}

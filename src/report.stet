@@ -158,6 +158,7 @@ fn finding(analysis: Analysis, limits: Limits) -> Finding {
 
 fn explain(obstacle: Obstacle) -> Text {
   match obstacle {
+    :second_header(line) => "line {line} is a second header, so give each sweep its own file"
     :mostly_unphysical => "most of the sweep is inductive or negative, so check its signs"
     :too_few_frequencies(needed) => {
       "these models need at least {needed} different usable frequencies"

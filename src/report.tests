@@ -80,6 +80,7 @@ expect row_on(:not_fitted(:too_few_frequencies(4)))
 test "a row gives each reason in the report's words, and the model that the report shows" {
   fits = [fit_with("p(Rb,C)", 2, 0.015, 50), fit_with("Rb-p(R1,C1)", 3, 0.01, 60)]
   analysis: Analysis = each(
+    :not_fitted(:second_header(43)),
     :not_fitted(:mostly_unphysical),
     :not_fitted(:too_few_frequencies(4)),
     :fitted(fits, :none_adequate(1)),

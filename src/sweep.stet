@@ -94,9 +94,11 @@ fn Layout.of_header(header: Str) -> Layout {
 // What could be read from one line.
 type Reading = complete(F64, Complex) | incomplete(F64?, Reason)
 
-// A comment's cells aren't read, since the # may be in a column that's ignored.
+// A comment or a header is known by its text, and not by the cells that this layout looks at. The #
+// may be in a column that's ignored, and another sweep may have other columns.
 fn Layout.read(self, line: Str) -> Reading {
   if line.starts_with("#") { return :incomplete(none, :commented_out) }
+  if line.lower_ascii().contains("frequency_hz") { return :incomplete(none, :second_header) }
   @read_cells(line)
 }
 

@@ -33,7 +33,7 @@ test "each unusable line gets its reason" {
 }
 
 test "being commented out comes before every other reason" {
-  line = each("#", "# a note", "#10,5,-2", "#10,\"5", "#0,0,0")
+  line = each("#", "# a note", "#10,5,-2", "#10,\"5", "#0,0,0", "#{header}")
   filter = Filter { skipped_lines: each([], [2]) }
   expect read([header, line], filter).left_out
     == [LeftOut { line: 2, hz: none, ohms: none, reason: :commented_out }]
@@ -42,6 +42,20 @@ test "being commented out comes before every other reason" {
 test "a # comments a line out only as its first character" {
   sweep = read(["note,{header}", "#1,10,5,-2", "cell #2,10,5,-2", " #3,10,5,-2"], Filter {})
   expect sweep.used.map(point => point.line) == [3, 4]
+}
+
+test "a second header may have other columns, or be anywhere in its line" {
+  line = each(
+    header,
+    "\u{feff}{header}",
+    "Real_Ohm\t\"FREQUENCY_HZ\"",
+    "10,5,-2,a{header}",
+    "10,5,-2,see frequency_hz",
+  )
+
+  filter = Filter { skipped_lines: each([], [2]) }
+  expect read(["{header},note", line], filter).left_out
+    == [LeftOut { line: 2, hz: none, ohms: none, reason: :second_header }]
 }
 
 test "the window includes its ends" {
