@@ -1124,3 +1124,28 @@ test "a second header in the short is only listed" with scenarios {
     expect outcome.stdout.lines().last() == "     5   ?  a second header"
   })
 }
+
+const slightly_inductive = """
+  frequency_hz,real_ohm,imag_ohm
+  1000000,27.24,-31.369
+  300000,49.881,-51.855
+  100000,68.777,-119.76
+  30000,188.58,-324
+  10000,599.02,-474.98
+  3000,966.8,-253.73
+  1000,1036.4,-94.848
+  300,1047.7,-29.933
+  100,1049.4,-10.339
+  """
+
+// With 1 microhenry, the model fits this exactly at 50 ohms.
+test "inductance that spoils the true fit doesn't leave the other arc as Rb" with scenarios {
+  with_tool(() => {
+    expect run_command("- {unit_cell} -m 'p(Rb,C1)-p(R1,CPE)' --row a", input: slightly_inductive)
+      == CommandResult {
+        exit_code: 1,
+        stdout: "a,,\"p(Rb,C1)-p(R1,CPE)\",976.9,1.85,\"the sweep doesn't determine Rb, "
+          + "as p(Rb,C1)-p(R1,CPE) fits about as well with 50.00 ohm as with 976.9\"\n",
+      }
+  })
+}
