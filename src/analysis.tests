@@ -277,3 +277,49 @@ test "a doubt that moves Rb by more than itself withholds the conductivity" {
   expect analysis_with(Leads.constant(0.3, 0.1), points, "p(Rb-C1,R1)")
     is :fitted(_, :doubtful(0, _))
 }
+
+// Draws a number within this factor of the typical one.
+fn around(typical: F64, factor: F64, edit rng: random.Rng) -> F64 {
+  typical * factor.pow(2 * rng.float() - 1)
+}
+
+// The electrolyte's arc and the electrodes'. If the CPE is nearly a capacitor, the model fits
+// nearly as well with the two exchanged, and a small error in the leads can make that fit the best.
+data TwoArcs { bulk_ohms: F64, farads: F64, arc_ohms: F64, q: F64, exponent: F64 = 0.97 }
+
+fn TwoArcs.draw(self, edit rng: random.Rng) -> TwoArcs {
+  TwoArcs {
+    bulk_ohms: around(@bulk_ohms, 1.5, edit rng),
+    farads: around(@farads, 1.5, edit rng),
+    arc_ohms: around(@arc_ohms, 1.5, edit rng),
+    q: around(@q, 1.5, edit rng),
+    exponent: 0.94 + 0.05 * rng.float(),
+  }
+}
+
+fn TwoArcs.ohms(self, w: F64) -> Complex {
+  parallel(resistor(@bulk_ohms), capacitor(@farads, w))
+    + parallel(resistor(@arc_ohms), cpe(@q, @exponent, w))
+}
+
+const two_arc_circuits: List<Text> = ["p(Rb,C1)-p(R1,CPE)", "p(CPE,R1)-p(C1,Rb)"]
+
+test "with two arcs, an answer is right, whatever the inductance of leads that aren't given" {
+  set_time_limit(120s)
+  seed = each(1..=60)
+  var rng = random.new(seed)
+  arcs = TwoArcs { bulk_ohms: 50, farads: 3e-9, arc_ohms: 1000, q: 2e-8 }.draw(edit rng)
+  henries = around(7e-7, 3, edit rng)
+  scan = Scan {
+    top_hz: 1e6,
+    decades: 4,
+    per_decade: 2,
+    noise: 0.002 * rng.float(),
+    seed: u64(seed),
+  }
+
+  measured = as_read(scan.measure(w => inductor(henries, w) + arcs.ohms(w)))
+  if conductivity_of(measured, [two_arc_circuits[seed % 2]]) is some(value) {
+    expect is_right(value, arcs.bulk_ohms)
+  }
+}
