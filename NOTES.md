@@ -75,7 +75,8 @@ And the rest:
   of them doesn't change that.
 - A fit whose Rb is twice the tolerance away may be worse by twice as much, and still count.
 - Without `--lead-ohms` or `--short`, the leads' inductance can only withhold a conductivity. No
-  value or leftover that's shown has it.
+  value or leftover that's shown has it. A rival that has it is compared with the best fit as
+  refitted with it.
 - A line is commented out only if `#` is its first character, with no space or quote before it.
   That reason comes before all others, and the line is listed with `?` for its frequency.
 - A second header is listed with `?` too, and that reason comes next. It needn't look like a header:

@@ -87,7 +87,11 @@ test "an electrolyte whose own arc is above the sweep isn't given the electrodes
     parallel(resistor(190), capacitor(6e-11, w)) + parallel(resistor(330), cpe(5.7e-8, 0.97, w))
   })
 
-  if conductivity(points, ["p(Rb,C)-p(R1,CPE)"]) is some(value) { expect is_right(value, 190) }
+  // The best fit is the true one. But with some inductance, the arcs fit about as well exchanged.
+  expect analyze(as_read(points), [Model.parse("p(Rb,C)-p(R1,CPE)")], cell, limits)
+      is :fitted([fit], :ambiguous(0, 0, rival))
+    and fit.bulk_ohms.is_near(190, 1)
+    and rival.is_near(305, 1)
 }
 
 // 20 ohms of electrolyte and a film of 30, whose arc is far above the sweep.

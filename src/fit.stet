@@ -26,6 +26,11 @@ const inside_starts = 8
 const fast_starts = 4
 const held_starts = 2
 
+// Those of a second search, with freer leads: inside the sweep, and as many partly above it. One
+// that hasn't arrived after so many trials is only creeping, which can take hundreds more.
+const freed_starts = 2
+const freed_trials = 100
+
 // The share of the elements that are above the sweep, in a start that's partly there.
 const fast_share = 0.6
 
@@ -62,8 +67,40 @@ fn search(model: Model, target: Target) -> List<Solution> {
   solutions.sorted_by(solution => solution.cost)
 }
 
-// Looks for a fit that the sweep can't tell from the best one, but whose Rb differs from `level`
-// by the tolerance or more, and returns that Rb's level.
+// Searches again, on a target whose leads are freer than they were for the `earlier` solutions. A
+// valley that was poor then, or wasn't there at all, may now be the best. Returns the best first.
+fn search_freed(model: Model, freed: Target, earlier: [Solution]) -> List<Solution> {
+  var starts = one_per_valley(model, earlier).map(solution => solution.parameters)
+  starts.append(model.exchanges(earlier[0].parameters))
+  var rng = random.new(seed + 2)
+  for _ in 0..freed_starts * freed.parameter_count(model) {
+    starts.push(freed.random_start(model, edit rng))
+    starts.push(freed.random_start(model, edit rng, fast_share))
+  }
+
+  bounds = freed.bounds(model)
+  ends = starts.map(start => freed.descend(model, start, bounds, freed_trials))
+  one_per_valley(model, ends.filter(end => end.cost.is_finite()))
+}
+
+// Returns the best first. Starts that end with the same Rb and cost, to about 0.1%, are taken to be
+// in the same valley.
+fn one_per_valley(model: Model, solutions: [Solution]) -> List<Solution> {
+  var kept = List<Solution>()
+  for solution in solutions.sorted_by(each => each.cost) {
+    is_known = kept.any(other => {
+      not other.is_better_than(solution)
+        and (other.parameters[model.bulk] - solution.parameters[model.bulk]).abs() < 0.001
+    })
+
+    if not is_known { kept.push(solution) }
+  }
+
+  kept
+}
+
+// Looks for a fit that the sweep can't tell from a good one, but whose Rb differs from `level`
+// by the tolerance or more, and returns that Rb's level. The first solution is the one to match.
 fn find_rival(
   model: Model,
   target: Target,
@@ -71,6 +108,7 @@ fn find_rival(
   level: F64,
   allowance: F64,
   tolerance: F64,
+  fresh_starts: Size = held_starts,
 ) -> F64? {
   // No fit is passed over that the search has already found, or that's found here.
   claim if result is none {
@@ -82,7 +120,7 @@ fn find_rival(
   }
 
   claim if result is none {
-    every Target.descend(_, _, _, _) returned held {
+    every Target.descend(_, _, _, _, _) returned held {
       not (held.cost <= solutions[0].cost + allowance)
     }
   }
@@ -98,7 +136,7 @@ fn find_rival(
   // tolerance, and see whether the other elements can make up for it. That takes fresh starts
   // too, since an element that a good fit has no use for is too far out of scale to come back.
   var starts = good.map(solution => solution.parameters), rng = random.new(seed + 1)
-  for _ in 0..held_starts * target.parameter_count(model) {
+  for _ in 0..fresh_starts * target.parameter_count(model) {
     starts.push(target.random_start(model, edit rng, fast_share))
   }
 
@@ -111,33 +149,46 @@ fn find_rival(
   none
 }
 
-// Looks for a rival with the allowance that the best solution's own leftovers call for.
+// How much worse than this solution another may be, going by its own leftovers.
+fn allowance_for(model: Model, target: Target, solution: Solution) -> F64 {
+  noise.allowance(target.leftovers(model, solution.parameters), target.parameter_count(model))
+}
+
 fn rival_within_noise(
   model: Model,
   target: Target,
   solutions: [Solution],
   level: F64,
+  allowance: F64,
   tolerance: F64,
+  fresh_starts: Size = held_starts,
 ) -> F64? {
-  leftovers = target.leftovers(model, solutions[0].parameters)
-  allowance = noise.allowance(leftovers, target.parameter_count(model))
-
   // The allowance is for one parameter, but to hide an arc above the sweep, a fit has to give up
   // two or three that may have been fitting the noise. So twice as far off, allow twice as much.
   // That leaves an ordinary valley as it was, since there the cost has risen four times as much.
-  find_rival(model, target, solutions, level, allowance, tolerance)
-    else find_rival(model, target, solutions, level, 2 * allowance, (1 + tolerance).powi(2) - 1)
+  twice_off = (1 + tolerance).powi(2) - 1
+  find_rival(model, target, solutions, level, allowance, tolerance, fresh_starts)
+    else find_rival(model, target, solutions, level, 2 * allowance, twice_off, fresh_starts)
 }
 
 // The leads' inductance can cancel an arc's reactance without making any reading inductive, and the
-// best fit then takes that arc's resistance for the electrolyte's.
-fn rival_with_leads(model: Model, target: Target, best: Solution, tolerance: F64) -> F64? {
+// best fit then takes that arc's resistance for the electrolyte's. Or it can spoil the true fit,
+// and leave one with the arcs exchanged as the best.
+fn rival_with_leads(model: Model, target: Target, solutions: [Solution], tolerance: F64) -> F64? {
   // If the user gave leads, every fit so far has had its own inductance.
   if target.leads is not none { return none }
 
   wired = target.with_leads()
-  refitted = wired.descend(model, best.parameters, wired.bounds(model))
-  rival_within_noise(model, wired, [refitted], best.parameters[model.bulk], tolerance)
+  level = solutions[0].parameters[model.bulk]
+  refitted = wired.descend(model, solutions[0].parameters, wired.bounds(model))
+  allowance = allowance_for(model, wired, refitted)
+  if rival_within_noise(model, wired, [refitted], level, allowance, tolerance) is some(rival) {
+    return rival
+  }
+
+  // The fresh starts with Rb held have just been tried.
+  fits = [refitted] + search_freed(model, wired, solutions)
+  rival_within_noise(model, wired, fits, level, allowance, tolerance, fresh_starts: 0)
 }
 
 // Returns the Rb that fits if the leads have this much more resistance than was thought.
@@ -176,7 +227,7 @@ pub fn Fit.of(model: Model, target: Target, tolerance: Amount) -> Fit {
 
   // A rival to this Rb is always looked for at the user's tolerance, among all that the search
   // returned, and with the allowance for the noise.
-  claim any find_rival(_, against, given, around, allowed, asked) returned _ {
+  claim any find_rival(_, against, given, around, allowed, asked, _) returned _ {
     asked == tolerance
       and identical(against, target)
       and (any noise.allowance(_, _) returned allowance { identical(allowed, allowance) })
@@ -188,7 +239,7 @@ pub fn Fit.of(model: Model, target: Target, tolerance: Amount) -> Fit {
   claim if result.rival_ohms is none { rival_with_leads returned none }
 
   // One that's found is reported.
-  claim every find_rival(_, _, _, _, _, _) returned rival {
+  claim every find_rival(_, _, _, _, _, _, _) returned rival {
     rival is none or identical(result.rival_ohms, rival.map(found => size_at(found)))
   }
 
@@ -207,8 +258,9 @@ pub fn Fit.of(model: Model, target: Target, tolerance: Amount) -> Fit {
   leftovers = target.leftovers(model, best.parameters)
   squares = leftovers.sum(z => z.re * z.re + z.im * z.im)
   level = best.parameters[model.bulk]
-  rival = rival_within_noise(model, target, solutions, level, tolerance)
-    else rival_with_leads(model, target, best, tolerance)
+  allowance = allowance_for(model, target, best)
+  rival = rival_within_noise(model, target, solutions, level, allowance, tolerance)
+    else rival_with_leads(model, target, solutions, tolerance)
   shifted_ohms: List<Amount> = if target.leads?.doubt is some(doubt) and doubt > 0 {
     [shifted_bulk(model, target, best, -doubt), shifted_bulk(model, target, best, doubt)]
   } else {

@@ -308,3 +308,11 @@ test "an Rb that's in series moves by just the doubt, each way" {
   [higher, lower] = fit.shifted_ohms else panic("there's a refit each way")
   expect higher.is_near(fit.bulk_ohms + 0.15, 1e-7) and lower.is_near(fit.bulk_ohms - 0.15, 1e-7)
 }
+
+test "solutions are in one valley only if they have both the same cost and the same Rb" {
+  solutions = [(2.0, 1.0), (1.0005, 1.0), (1.0, 1.0005), (1.0002, 3.0)].map(
+    ((cost, level)) => Solution { parameters: [level], cost }
+  )
+  expect one_per_valley(Model.parse("Rb"), solutions).map(solution => solution.cost)
+    == [1, 1.0002, 2]
+}

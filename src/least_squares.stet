@@ -10,7 +10,10 @@ pub data Residuals { values: List<F64>, slopes: List<List<F64>> }
 // The cost is the sum of the squared residuals.
 pub data Solution { parameters: List<F64>, cost: F64 }
 
-const max_trials = 1000
+// Two searches that end in the same valley may still differ a little, even if both fit exactly.
+pub fn Solution.is_better_than(self, other: Solution) -> Bool { @cost * 1.001 + 1e-12 < other.cost }
+
+pub const max_trials = 1000
 
 // A longer step can throw an element so far out that it has no effect, and so can't come back.
 const max_step = 2.0
@@ -81,7 +84,12 @@ fn within_bounds(parameters: [F64], bounds: [Bounds]) -> List<F64> {
 }
 
 // The result's cost is never above the start's, once that has been moved within the bounds.
-pub fn minimize(start: [F64], bounds: [Bounds], residuals_at: fn([F64]) -> Residuals) -> Solution {
+pub fn minimize(
+  start: [F64],
+  bounds: [Bounds],
+  residuals_at: fn([F64]) -> Residuals,
+  trial_limit: Size = max_trials,
+) -> Solution {
   require start.size == bounds.size
 
   var parameters = within_bounds(start, bounds)
@@ -90,7 +98,7 @@ pub fn minimize(start: [F64], bounds: [Bounds], residuals_at: fn([F64]) -> Resid
   var normal = Normal.at(parameters, bounds, first)
   var damping = 0.01, stalls = 0
 
-  for _ in 0..max_trials {
+  for _ in 0..trial_limit {
     if stalls == stalls_to_finish or damping > max_damping { break }
 
     step = normal.step(damping) else {

@@ -171,8 +171,14 @@ fn Target.weighted_parts(self, ohms: [Complex]) -> List<F64> {
 }
 
 // Goes downhill from one starting point.
-pub fn Target.descend(self, model: Model, start: [F64], bounds: [Bounds]) -> Solution {
-  least_squares.minimize(start, bounds, parameters => @residuals(model, parameters))
+pub fn Target.descend(
+  self,
+  model: Model,
+  start: [F64],
+  bounds: [Bounds],
+  trial_limit: Size = least_squares.max_trials,
+) -> Solution {
+  least_squares.minimize(start, bounds, parameters => @residuals(model, parameters), trial_limit)
 }
 
 fn Target.residuals(self, model: Model, parameters: [F64]) -> Residuals {
