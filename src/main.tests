@@ -1149,3 +1149,31 @@ test "inductance that spoils the true fit doesn't leave the other arc as Rb" wit
       }
   })
 }
+
+const understated_leads = """
+  frequency_hz,real_ohm,imag_ohm
+  1000000,2.2369,0.7066
+  300000,2.7402,-1.2765
+  100000,4.8429,-2.6068
+  30000,6.8842,-2.0287
+  10000,7.5532,-2.5926
+  3000,10.106,-5.7412
+  1000,16.912,-6.861
+  300,21.32,-3.1652
+  100,22.037,-1.1532
+  """
+
+// The cell has an Rb of 5 ohms, and its leads have 2.18.
+test "leads that are off by less than the doubt don't leave the other arc as Rb" with scenarios {
+  with_tool(() => {
+    command = "- {unit_cell} -m 'p(Rb,C1)-p(R1,CPE)'"
+    expect run_command("{command} --lead-ohms 2.18 --row c", input: understated_leads)
+      == CommandResult { stdout: "c,200.0,\"p(Rb,C1)-p(R1,CPE)\",5.000,0.00,\n" }
+    expect run_command("{command} --lead-ohms 2 --row b", input: understated_leads)
+      == CommandResult {
+        exit_code: 1,
+        stdout: "b,,\"p(Rb,C1)-p(R1,CPE)\",14.51,1.73,"
+          + "\"the leads may be off by 0.2000 ohm, which is too much for an Rb of 14.51 ohm\"\n",
+      }
+  })
+}
