@@ -327,3 +327,22 @@ test "with two arcs, an answer is right, whatever the inductance of leads that a
     expect is_right(value, arcs.bulk_ohms)
   }
 }
+
+test "with two arcs, an answer is right, wherever the leads are within their doubt" {
+  set_time_limit(120s)
+  seed = each(1..=60)
+  var rng = random.new(seed)
+  arcs = TwoArcs { bulk_ohms: 6, farads: 3e-7, arc_ohms: 15, q: 1e-5 }.draw(edit rng)
+  (lead_ohms, henries) = (1.8 + 0.4 * rng.float(), around(2e-7, 3, edit rng))
+  scan = Scan {
+    top_hz: 1e6,
+    decades: 4,
+    per_decade: 2,
+    noise: 0.002 * rng.float(),
+    seed: u64(seed),
+  }
+
+  points = scan.measure(w => resistor(lead_ohms) + inductor(henries, w) + arcs.ohms(w))
+  outcome = analysis_with(Leads.constant(2, 0.1), points, two_arc_circuits[seed % 2])
+  if outcome is :fitted(_, :determined(_, reported)) { expect is_right(reported, arcs.bulk_ohms) }
+}
