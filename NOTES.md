@@ -52,6 +52,8 @@ With `--lead-ohms` or `--short`:
   disagreement and rivals.
 - The chosen model is also refitted with the leads off by the doubt, each way. If that moves the
   conductivity beyond the tolerance, it's withheld in the same words, after every other reason.
+- So it is if any leads within the doubt let the chosen model fit about as well as the fit that's
+  shown, or better, with an Rb beyond the tolerance.
 
 With `--row`:
 - The label is the next argument, whatever that is, even if it starts with a dash.

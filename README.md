@@ -132,8 +132,10 @@ share a name, as in `Rb-p(R1,C1)-p(R2-W,C2)`. Every model has one `Rb`.
 - **An inductive reading's real part is well below Rb.** The fit has then counted an arc as
   electrolyte. Check the header's sign and the leads, or leave that line out if it's a glitch.
 - **The doubt in the leads is too much for Rb.** Either (Rb − doubt) × (1 + tolerance) < Rb, or the
-  chosen model's Rb moves beyond the tolerance when it's refitted with the leads off by the doubt.
-  The second can happen where Rb isn't in series with the rest.
+  chosen model's Rb moves beyond the tolerance when it's refitted with the leads off by the doubt,
+  which can happen where Rb isn't in series with the rest. Or some leads within the doubt let that
+  model fit about as well, or better, with an Rb beyond the tolerance. That can happen where two
+  arcs could change places, or where the doubt and the noise together reach the tolerance.
 - **Two adequate models disagree** by more than `--tolerance` (5%) of the lower conductivity.
 - **An adequate model can't pin down Rb.** It fits about as well, at 99% confidence, with an Rb
   that's off by the tolerance. Measure at higher frequencies, or drop the model if you can rule it
@@ -158,7 +160,7 @@ Beyond the first three of these, a conductivity can be wrong with no warning.
   more or take it off the list.
 - **Only Rb is checked for being determined,** so the other fitted values may not be. Nothing checks
   that the resistor you named `Rb` is the liquid's.
-- **The noise and the doubt are each held to the tolerance,** and aren't added together.
+- **The doubt is only tried on the chosen model,** and isn't added to the models' disagreement.
 
 ## What's proved, and what's only tested
 The proofs show that the verdict follows from the fits that the search finds. They don't show that
@@ -194,7 +196,8 @@ more. A *refit* fits a model again, starting from its best fit, with the leads o
   root mean square of those leftovers.
 - Proved: no fitted resistance is negative, whatever the leads.
 - Proved: a rival is looked for in every fit, at your tolerance, and one that's found counts in the
-  verdict. If there's any doubt in the leads, each model is refitted in both directions.
+  verdict. If there's any doubt in the leads, each model is refitted in both directions. And if it
+  has no other rival, one is looked for with the leads anywhere within the doubt.
 - Checked on every call: each fitted value is a number, and those that aren't resistances aren't
   negative either. The program stops if that fails.
 - Only tested: the arithmetic of a fit. That's the circuit that a model's text stands for, the
@@ -207,12 +210,12 @@ more. A *refit* fits a model again, starting from its best fit, with the leads o
 **The verdict**
 - Proved: once the sweep is fitted, a conductivity is given exactly when all of these hold:
   - Some model is adequate, and no two adequate models disagree beyond the tolerance.
-  - No rival was found for any adequate model.
+  - No rival was found for any adequate model, leaving the doubt aside.
   - No line that's left out as inductive has a real part well below the chosen model's Rb. The
     leads' resistance comes off that part first, and a negative result doesn't count.
   - The chosen model's Rb stays within the tolerance when the doubt is subtracted from it, and in
-    both of its refits. This is all that's proved of the rule that the doubt can't move the answer
-    too far.
+    both of its refits, and no rival to it was found within the doubt. This is all that's proved of
+    the rule that the doubt can't move the answer too far.
 - Proved: the conductivity is gap / (area × Rb), for the adequate model with the fewest parameters.
   A tie goes to the closer fit, and then to the earlier.
 - Proved: a verdict that withholds it picks out what's to blame: two different adequate models that

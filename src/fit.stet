@@ -18,6 +18,8 @@ pub data Fit {
   rival_ohms: Amount?,       // An Rb beyond the tolerance that fits as well, if one was found.
   // Rb as refitted with the leads off by their doubt, each way, if there's any doubt.
   shifted_ohms: List<Amount> = [],
+  // A rival's Rb, if the only one that was found needs other leads within the doubt.
+  doubt_rival_ohms: Amount? = none,
 }
 
 // The random starts for each parameter: inside the sweep, partly above it, and with Rb held at each
@@ -191,6 +193,20 @@ fn rival_with_leads(model: Model, target: Target, solutions: [Solution], toleran
   rival_within_noise(model, wired, fits, level, allowance, tolerance, fresh_starts: 0)
 }
 
+// Looks for a rival with the leads' resistance anywhere within the doubt. It only has to be about
+// as good as the fit that's reported, so that one comes first, even if others are now better.
+fn rival_with_doubt(model: Model, target: Target, solutions: [Solution], tolerance: F64) -> F64? {
+  doubt = try target.leads?.doubt
+  if doubt == 0 { return none }
+
+  best = solutions[0]
+  level = best.parameters[model.bulk]
+  allowance = allowance_for(model, target, best)
+  freed = target.with_doubt(doubt)
+  fits = [best] + search_freed(model, freed, solutions)
+  rival_within_noise(model, freed, fits, level, allowance, tolerance, fresh_starts: 0)
+}
+
 // Returns the Rb that fits if the leads have this much more resistance than was thought.
 fn shifted_bulk(model: Model, target: Target, best: Solution, ohms: F64) -> Amount {
   refitted = target.shifted(ohms).descend(model, best.parameters, target.bounds(model))
@@ -239,8 +255,20 @@ pub fn Fit.of(model: Model, target: Target, tolerance: Amount) -> Fit {
   claim if result.rival_ohms is none { rival_with_leads returned none }
 
   // One that's found is reported.
-  claim every find_rival(_, _, _, _, _, _, _) returned rival {
-    rival is none or identical(result.rival_ohms, rival.map(found => size_at(found)))
+  claim every find_rival(_, against, _, _, _, _, _) returned rival {
+    ohms = rival.map(found => size_at(found))
+    rival is none
+      or identical(result.rival_ohms, ohms)
+      or (against.max_shift > 0 and identical(result.doubt_rival_ohms, ohms))
+  }
+
+  // If there's none, one is looked for with the leads anywhere within their doubt.
+  claim if result.rival_ohms is none and target.leads is some(leads) and leads.doubt > 0 {
+    any find_rival(_, against, _, around, _, asked, _) returned _ {
+      identical(against, target.with_doubt(leads.doubt))
+        and asked == tolerance
+        and size_at(around) == result.bulk_ohms
+    }
   }
 
   // The doubt in the leads is tried in both directions, and both results are reported.
@@ -261,6 +289,12 @@ pub fn Fit.of(model: Model, target: Target, tolerance: Amount) -> Fit {
   allowance = allowance_for(model, target, best)
   rival = rival_within_noise(model, target, solutions, level, allowance, tolerance)
     else rival_with_leads(model, target, solutions, tolerance)
+  doubt_rival = if rival is none {
+    rival_with_doubt(model, target, solutions, tolerance)
+  } else {
+    none
+  }
+
   shifted_ohms: List<Amount> = if target.leads?.doubt is some(doubt) and doubt > 0 {
     [shifted_bulk(model, target, best, -doubt), shifted_bulk(model, target, best, doubt)]
   } else {
@@ -276,6 +310,7 @@ pub fn Fit.of(model: Model, target: Target, tolerance: Amount) -> Fit {
     misfit: (squares / F64(leftovers.size)).sqrt(),
     rival_ohms: rival.map(found => size_at(found)),
     shifted_ohms,
+    doubt_rival_ohms: doubt_rival.map(found => size_at(found)),
   }
 }
 

@@ -316,3 +316,20 @@ test "solutions are in one valley only if they have both the same cost and the s
   expect one_per_valley(Model.parse("Rb"), solutions).map(solution => solution.cost)
     == [1, 1.0002, 2]
 }
+
+test "a doubt that's within the tolerance gives a rival if the noise makes up the rest" {
+  // This Rb of 2 may be 0.095 less within the tolerance, and the noise leaves it open by about
+  // 0.01.
+  points = Scan { top_hz: 1e6 }.measure(w => coin_cell(1e-6, w))
+  (doubt, has_rival) = each((0.08, false), (0.094, true))
+  target = Target.new(points, Leads.constant(0.3, doubt / 0.3))
+  fit = Fit.of(Model.parse("Rb-CPE"), target, 0.05)
+  expect fit.rival_ohms is none and (fit.doubt_rival_ohms is not none) == has_rival
+}
+
+test "a fit may move the leads either way, by their doubt and no more" {
+  model = Model.parse("Rb")
+  freed = Target.new(with_errors(0)).with_doubt(1)
+  (ohms, leftover) = each((49.0, 0.0), (50.5, 0.0), (51.0, 0.0), (48.0, 0.02), (52.0, -0.02))
+  expect freed.leftovers(model, [ohms.ln()])[0].re.is_near(leftover, 1e-12)
+}

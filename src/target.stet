@@ -12,10 +12,12 @@ pub type Target {
   pub readonly points: List<Point>,
   pub readonly w0: F64,  // The angular frequency at the middle of the sweep, on a log scale.
   pub readonly leads: Leads?,
+  pub readonly max_shift: F64 = 0,  // How many ohms a fit may move the leads' resistance by.
   cell_ohms: List<Complex>,  // Each point's impedance, less the leads' resistance.
   ratios: List<F64>,  // Each point's w/w0.
   weights: List<F64>,  // Each point's measured 1/|Z|, so that large ones don't drown out the rest.
   per_henry: List<F64>,  // What one henry in series would add to the weighted parts.
+  per_ohm: List<F64>,  // And one ohm.
   max_henries: F64,  // The most that a fit may put down to the leads.
   levels: Bounds,
   times: Bounds,
@@ -49,6 +51,7 @@ pub fn Target.new(points: [Point], leads: Leads? = none) -> Target {
     ratios: points.map(point => point.hz / middle_hz),
     weights: points.map(point => 1 / point.ohms.abs()),
     per_henry: points.flat_map(point => [0.0, tau * point.hz / point.ohms.abs()]),
+    per_ohm: points.flat_map(point => [1 / point.ohms.abs(), 0.0]),
     max_henries: if leads is none { 0 } else { max_lead_henries },
     levels: Bounds { low: sizes.low - margin, high: sizes.high + margin },
     times: Bounds { low: -margin, high: margin },
@@ -57,6 +60,9 @@ pub fn Target.new(points: [Point], leads: Leads? = none) -> Target {
 
 // A fit to this target gets whatever inductance suits it best, though the user gave no leads.
 pub fn Target.with_leads(self) -> Target { Target { ..self, max_henries: max_lead_henries } }
+
+// A fit to this target also gets whatever resistance in the leads suits it best, within the doubt.
+pub fn Target.with_doubt(self, doubt: F64) -> Target { Target { ..self, max_shift: doubt } }
 
 // The same sweep, if the leads have this much more resistance at every frequency.
 pub fn Target.shifted(self, ohms: F64) -> Target {
@@ -156,8 +162,8 @@ pub fn Target.values(self, model: Model, parameters: [F64]) -> List<Value> {
   values = model.values(parameters, @w0)
   if @leads is none { return values }
 
-  henries = @henries_to_cancel(@bare_residuals(model, parameters).values).clamp(0, @max_henries)
-  values + [elements.inductance("leads.L", henries)]
+  henries = amount_to_cancel(@bare_residuals(model, parameters).values, @per_henry)
+  values + [elements.inductance("leads.L", henries.clamp(0, @max_henries))]
 }
 
 fn Target.weighted_parts(self, ohms: [Complex]) -> List<F64> {
@@ -183,11 +189,15 @@ pub fn Target.descend(
 
 fn Target.residuals(self, model: Model, parameters: [F64]) -> Residuals {
   var residuals = @bare_residuals(model, parameters)
-  if @max_henries > 0 { @add_leads(edit residuals) }
+
+  // An inductance changes only the imaginary parts, and a resistance only the real ones. So the
+  // best of each doesn't depend on the other.
+  if @max_henries > 0 { add_best(edit residuals, @per_henry, 0, @max_henries) }
+  if @max_shift > 0 { add_best(edit residuals, @per_ohm, -@max_shift, @max_shift) }
   residuals
 }
 
-// The residuals before any inductance is added.
+// The residuals before the fit makes any change to the leads.
 fn Target.bare_residuals(self, model: Model, parameters: [F64]) -> Residuals {
   response = model.response(parameters, @ratios)
   errors = List.filled_by(@points.size, i => response.ohms[i] - @cell_ohms[i])
@@ -197,21 +207,24 @@ fn Target.bare_residuals(self, model: Model, parameters: [F64]) -> Residuals {
   }
 }
 
-// Adds the inductance that fits best. The residuals are linear in it, so it needs no search.
-fn Target.add_leads(self, edit residuals: Residuals) {
-  henries = @henries_to_cancel(residuals.values)
-  @add_inductance(edit residuals.values, henries.clamp(0, @max_henries))
+// Adds the amount of something in series that fits best, from `low` to `high`. The residuals are
+// linear in it, so it needs no search.
+fn add_best(edit residuals: Residuals, per_unit: [F64], low: F64, high: F64) {
+  amount = amount_to_cancel(residuals.values, per_unit)
+  add_amount(edit residuals.values, per_unit, amount.clamp(low, high))
 
   // Between its limits, it also takes up what it can of any change in a parameter.
-  if 0 < henries < @max_henries {
-    for edit slopes in residuals.slopes { @add_inductance(edit slopes, @henries_to_cancel(slopes)) }
+  if low < amount < high {
+    for edit slopes in residuals.slopes {
+      add_amount(edit slopes, per_unit, amount_to_cancel(slopes, per_unit))
+    }
   }
 }
 
-fn Target.henries_to_cancel(self, parts: [F64]) -> F64 {
-  -math.dot(parts, @per_henry) / math.dot(@per_henry, @per_henry)
+fn amount_to_cancel(parts: [F64], per_unit: [F64]) -> F64 {
+  -math.dot(parts, per_unit) / math.dot(per_unit, per_unit)
 }
 
-fn Target.add_inductance(self, edit parts: [F64], henries: F64) {
-  for i, part in @per_henry { parts[i] += part * henries }
+fn add_amount(edit parts: [F64], per_unit: [F64], amount: F64) {
+  for i, part in per_unit { parts[i] += part * amount }
 }

@@ -78,10 +78,12 @@ fn is_lost_in_doubt(fit: Fit, doubt: Amount, limits: Limits) -> Bool {
   (fit.bulk_ohms - doubt) * (1 + limits.tolerance) < fit.bulk_ohms
 }
 
-// Unless Rb is in series with the rest, an ohm in the leads can move it by more than an ohm.
-fn is_shifted_too_far(fit: Fit, limits: Limits) -> Bool {
+// Unless Rb is in series with the rest, an ohm in the leads can move it by more than an ohm, or
+// make quite another fit as good.
+fn is_moved_by_doubt(fit: Fit, limits: Limits) -> Bool {
   factor = 1 + limits.tolerance
-  fit.shifted_ohms.any(ohms => ohms * factor < fit.bulk_ohms or fit.bulk_ohms * factor < ohms)
+  fit.doubt_rival_ohms is not none
+    or fit.shifted_ohms.any(ohms => ohms * factor < fit.bulk_ohms or fit.bulk_ohms * factor < ohms)
 }
 
 pub fn decide(
@@ -101,7 +103,7 @@ pub fn decide(
         if is_simplest_adequate(fits, limits, i) {
           left_out.all(entry => not is_inductive_below(entry, fit.bulk_ohms, limits, leads))
             and not is_doubt_too_large(fit, limits, leads)
-            and (leads is none or all_refits_agree(fit, limits))
+            and (leads is none or withstands_doubt(fit, limits))
         }
       })
 
@@ -125,7 +127,7 @@ pub fn decide(
     })
     :doubtful(chosen, doubt) => leads?.doubt == doubt
       and (is_doubt_too_large(fits[chosen], limits, leads)
-        or not all_refits_agree(fits[chosen], limits))
+        or not withstands_doubt(fits[chosen], limits))
     :disputed(_, first, second) => are_in_dispute(fits, cell, limits, first, second)
     :ambiguous(_, culprit, rival_ohms) => culprit < fits.size
       and fits[culprit].misfit <= limits.max_misfit
@@ -140,6 +142,12 @@ pub fn decide(
 
   claim if result is :disputed(chosen, _, _) | :ambiguous(chosen, _, _) {
     not is_doubt_too_large(fits[chosen], limits, leads)
+  }
+
+  // Beyond its formula, the doubt comes after every other reason.
+  claim if result is :doubtful(chosen, _) and not is_doubt_too_large(fits[chosen], limits, leads) {
+    all_adequate_agree(fits, cell, limits)
+      and fits.all(fit => fit.misfit > limits.max_misfit or fit.rival_ohms is none)
   }
 
   // Nobody is told that a model disagrees with itself.
@@ -178,7 +186,7 @@ pub fn decide(
   }
 
   // This comes last, since an Rb that the sweep leaves open can drift in any refit.
-  if leads?.doubt is some(doubt) and is_shifted_too_far(fits[chosen], limits) {
+  if leads?.doubt is some(doubt) and is_moved_by_doubt(fits[chosen], limits) {
     return :doubtful(chosen, doubt)
   }
 
@@ -215,8 +223,8 @@ spec fn is_doubt_too_large(fit: Fit, limits: Limits, leads: Leads?) -> Bool {
   leads is some(known) and fit.bulk_ohms > (fit.bulk_ohms - known.doubt) * (1 + limits.tolerance)
 }
 
-spec fn all_refits_agree(fit: Fit, limits: Limits) -> Bool {
-  every ohms in fit.shifted_ohms {
+spec fn withstands_doubt(fit: Fit, limits: Limits) -> Bool {
+  fit.doubt_rival_ohms is none and every ohms in fit.shifted_ohms {
     not (ohms > fit.bulk_ohms * (1 + limits.tolerance))
       and not (fit.bulk_ohms > ohms * (1 + limits.tolerance))
   }

@@ -114,3 +114,15 @@ test "a refit with the leads off by their doubt may move Rb by the tolerance, an
     == :doubtful(0, 1)
   expect decide([Fit { ..moved, rival_ohms: 30 }], [], cell, limits, leads) == :ambiguous(0, 0, 30)
 }
+
+test "a rival within the doubt matters in the chosen model alone, and after every other reason" {
+  (fit, leads) = (fit_with(2, 0.01, 50), Leads.constant(4, 0.25))
+  moved = Fit { ..fit, doubt_rival_ohms: 20 }
+  larger = fit_with(3, 0.01, 50)
+  expect decide([larger, moved], [], cell, limits, leads) == :doubtful(1, 1)
+  expect decide([Fit { ..larger, doubt_rival_ohms: 20 }, fit], [], cell, limits, leads)
+    == :determined(1, 0.005)
+  expect decide([Fit { ..larger, rival_ohms: 30 }, moved], [], cell, limits, leads)
+    == :ambiguous(1, 0, 30)
+  expect decide([fit_with(3, 0.01, 80), moved], [], cell, limits, leads) == :disputed(1, 1, 0)
+}
