@@ -1177,3 +1177,55 @@ test "leads that are off by less than the doubt don't leave the other arc as Rb"
       }
   })
 }
+
+const open_diffusion = """
+  frequency_hz,real_ohm,imag_ohm
+  1000000,3.9651,-7.832
+  300000,9.2368,-18.235
+  100000,20.043,-39.404
+  30000,47.162,-91.392
+  10000,104.12,-195.35
+  3000,252.22,-439.34
+  1000,570.2,-882.17
+  300,1362.7,-1749.3
+  100,2870.4,-2900.7
+  30,5317.7,-4291.5
+  10,8740.3,-7034.8
+  """
+
+test "a fit that mistakes diffusion for Rb is only a rival to the true one" with scenarios {
+  set_time_limit(120s)
+  with_tool(() => {
+    model = "p(Rb,C1)-p(R1-Ws,CPE)"
+    expect run_command("- {unit_cell} -m '{model}' --row d", input: open_diffusion)
+      == CommandResult {
+        exit_code: 1,
+        stdout: "d,,\"{model}\",999.8,0.00,\"the sweep doesn't determine Rb, "
+          + "as {model} fits about as well with 15760 ohm as with 999.8\"\n",
+      }
+  })
+}
+
+const determined_diffusion = """
+  frequency_hz,real_ohm,imag_ohm
+  1000000,0.85272,-1.8686
+  300000,2.0446,-4.4935
+  100000,4.567,-10.01
+  30000,11.158,-24.006
+  10000,25.7,-52.766
+  3000,65.609,-121.22
+  1000,153.44,-244.87
+  300,371.97,-491.95
+  100,833,-816.18
+  30,1607.9,-1065.9
+  10,2589.8,-1098.8
+  """
+
+test "a cell with finite diffusion gets its own conductivity" with scenarios {
+  set_time_limit(120s)
+  with_tool(() => {
+    model = "p(Rb,C1)-p(R1-Ws,CPE)"
+    expect run_command("- {unit_cell} -m '{model}' --row e", input: determined_diffusion)
+      == CommandResult { stdout: "e,1.479,\"{model}\",676.0,0.00,\n" }
+  })
+}
