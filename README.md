@@ -246,8 +246,13 @@ more. A *refit* fits a model again, starting from its best fit, with the leads o
 - Only tested: that no other cell is quoted, that the label is taken from the command line
   unchanged, that bad input prints no row, and how numbers are rounded and written.
 
-The search makes twelve random starts for each parameter, four of them partly above the sweep, and
-then a few from its best fit, with Rb and another resistor exchanged or with a `Ws` or `Wo` made
-slow. It can still miss the best fit. And 99% confidence isn't certainty: now and then, noise gives
-a conductivity that's off by more than the tolerance, most of all in a sparse sweep, or where an
-arc lies above the highest frequency.
+The search makes twelve random starts for each parameter, four of them partly above the sweep. A
+model with six parameters or more, not counting `leads.L`, gets sixteen brief ones for each as well,
+lower in the sweep or near the best fit. Then come a few from the best fit, with Rb and another
+resistor exchanged or with a `Ws` or `Wo` made slow. Before a conductivity is given, a shorter
+search is made with inductance in leads that you didn't give, or with those that you gave anywhere
+within their doubt. **No search finds every fit,** so it can still miss the best one or a rival, and
+two spellings of one circuit can then get different verdicts.
+
+And 99% confidence isn't certainty: now and then, noise gives a conductivity that's off by more than
+the tolerance, most of all in a sparse sweep, or where an arc lies above the highest frequency.

@@ -28,6 +28,16 @@ const inside_starts = 8
 const fast_starts = 4
 const held_starts = 2
 
+// Those that are only scouted: in the lower part of the sweep, and near the best fit.
+const low_starts = 12
+const nudged_starts = 4
+
+// A model with fewer parameters has few valleys, and the other starts reach them.
+const min_parameters_to_scout = 6
+
+// By this many trials, a start shows whether it's promising. The others can creep on for hundreds.
+const max_scouting_trials = 50
+
 // Those of a second search, with freer leads: inside the sweep, and as many partly above it. One
 // that hasn't arrived after so many trials is only creeping, which can take hundreds more.
 const freed_starts = 2
@@ -55,6 +65,10 @@ fn search(model: Model, target: Target) -> List<Solution> {
   }
 
   solutions.sort_by(solution => solution.cost)
+  if model.parameter_count() >= min_parameters_to_scout {
+    scouted = scout_overlaps(model, target, solutions, edit rng)
+    if scouted.is_better_than(solutions[0]) { solutions.insert(0, scouted) }
+  }
 
   // Which arc is the electrolyte's is too important to leave to chance. And no random start has
   // a time constant that's too slow for the sweep, so such a one may not have been reached.
@@ -67,6 +81,32 @@ fn search(model: Model, target: Target) -> List<Solution> {
   }
 
   solutions.sorted_by(solution => solution.cost)
+}
+
+// Where one element alone shapes the top of the sweep, the others' features overlap below it. Few
+// starts that are spread over the whole sweep have all of them there, and the right valley is
+// narrow, with others close beside it.
+fn scout_overlaps(
+  model: Model,
+  target: Target,
+  earlier: [Solution],
+  edit rng: random.Rng,
+) -> Solution {
+  // With half the trials that the earlier starts took, this takes less time than they did.
+  trials = min(earlier.sum(solution => solution.trials) / earlier.size / 2, max_scouting_trials)
+  lows = List.filled_by(low_starts * target.parameter_count(model), _ => {
+    highest = rng.below(target.points.size)
+    target.random_start(model, edit rng, highest: highest)
+  })
+
+  low = target.scout(model, lows, trials)
+  center = if low.is_better_than(earlier[0]) { low } else { earlier[0] }
+  nudges = List.filled_by(nudged_starts * target.parameter_count(model), _ => {
+    model.nudged(center.parameters, edit rng)
+  })
+
+  near = target.scout(model, nudges, trials)
+  if near.is_better_than(center) { near } else { center }
 }
 
 // Searches again, on a target whose leads are freer than they were for the `earlier` solutions. A

@@ -7,8 +7,8 @@ pub data Bounds { low: F64, high: F64 }
 // The residuals at one point, and for each parameter, their derivatives.
 pub data Residuals { values: List<F64>, slopes: List<List<F64>> }
 
-// The cost is the sum of the squared residuals.
-pub data Solution { parameters: List<F64>, cost: F64 }
+// The cost is the sum of the squared residuals, and the trials are the steps that were tried.
+pub data Solution { parameters: List<F64>, cost: F64, trials: Size = 0 }
 
 // Two searches that end in the same valley may still differ a little, even if both fit exactly.
 pub fn Solution.is_better_than(self, other: Solution) -> Bool { @cost * 1.001 + 1e-12 < other.cost }
@@ -96,11 +96,10 @@ pub fn minimize(
   first = residuals_at(parameters)
   var cost = math.dot(first.values, first.values)
   var normal = Normal.at(parameters, bounds, first)
-  var damping = 0.01, stalls = 0
+  var damping = 0.01, stalls = 0, trials = 0
 
-  for _ in 0..trial_limit {
-    if stalls == stalls_to_finish or damping > max_damping { break }
-
+  while trials < trial_limit and stalls < stalls_to_finish and damping <= max_damping {
+    trials += 1
     step = normal.step(damping) else {
       damping *= 4
       continue
@@ -120,5 +119,5 @@ pub fn minimize(
     }
   }
 
-  Solution { parameters, cost }
+  Solution { parameters, cost, trials }
 }

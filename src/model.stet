@@ -1,4 +1,5 @@
 // A candidate circuit, such as Rb-p(R1,CPE1)-W. A dash joins parts in series, and p(…) in parallel.
+import random
 import scan
 import ./complex { Complex }
 import ./elements { Kind, Response, Value, size_at }
@@ -145,6 +146,20 @@ pub fn Model.exchanges(self, parameters: [F64]) -> List<List<F64>> {
   }
 
   variants
+}
+
+// How far a nudge typically moves a level or a time constant, as a natural log.
+const nudge = 1.5
+
+// Returns the parameters with each moved at random, apart from a CPE's exponent.
+pub fn Model.nudged(self, parameters: [F64], edit rng: random.Rng) -> List<F64> {
+  var variant = copy parameters
+  for element in @elements {
+    count = if element.kind is :constant_phase { 1 } else { element.kind.parameter_count }
+    for i in 0..count { variant[element.first + i] += nudge * rng.normal() }
+  }
+
+  variant
 }
 
 // `ratios` are the frequencies, as w/w0.

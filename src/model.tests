@@ -53,3 +53,9 @@ test "every derivative matches a finite difference" {
     expect (rise / 2e-6 - slope[0]).abs() < 1e-7
   }
 }
+
+test "a nudge moves every parameter but an exponent" {
+  var rng = random.new(1)
+  nudged = Model.parse("Rb-CPE-Ws-C").nudged(List.filled(6, 0.5), edit rng)
+  expect nudged.map(parameter => parameter == 0.5) == [false, false, true, false, false, false]
+}

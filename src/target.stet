@@ -101,17 +101,19 @@ pub fn Target.bounds(self, model: Model) -> List<Bounds> {
 
 // Gives each element about the impedance that was measured at a frequency chosen at random, so
 // that it starts out with some effect on the sweep. `fast_share` is the chance that an element gets
-// the first point's impedance instead, and at a frequency above the sweep.
+// the first point's impedance instead, and at a frequency above the sweep. The points before
+// `highest` aren't chosen.
 pub fn Target.random_start(
   self,
   model: Model,
   edit rng: random.Rng,
   fast_share: F64 = 0,
+  highest: Size = 0,
 ) -> List<F64> {
   var start = List<F64>()
   for element in model.elements {
     is_fast = fast_share > 0 and rng.float() < fast_share
-    at = if is_fast { 0 } else { rng.below(@points.size) }
+    at = if is_fast { 0 } else { highest + rng.below(@points.size - highest) }
     level = @points[at].ohms.abs().ln() + rng.normal() - 0.5
     log_ratio = @ratios[at].ln() + if is_fast { rng.float() * fast_reach } else { 0.0 }
     match element.kind {
@@ -185,6 +187,16 @@ pub fn Target.descend(
   trial_limit: Size = least_squares.max_trials,
 ) -> Solution {
   least_squares.minimize(start, bounds, parameters => @residuals(model, parameters), trial_limit)
+}
+
+// Goes downhill for so many trials from each starting point, and then all the way from the lowest.
+pub fn Target.scout(self, model: Model, starts: [List<F64>], trials: Size) -> Solution {
+  require not starts.is_empty()
+
+  bounds = @bounds(model)
+  ends = starts.map(start => @descend(model, start, bounds, trials))
+  lowest = ends.min_by(end => end.cost) else panic("there's a start")
+  @descend(model, lowest.parameters, bounds)
 }
 
 fn Target.residuals(self, model: Model, parameters: [F64]) -> Residuals {
