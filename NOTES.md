@@ -1,9 +1,10 @@
 # Notes
 
 ## Open questions about the spec
-- **Where are left-out lines listed with `--row`?** The row has no cell for them, and rule 4 still
-  holds. So they go to standard error, in the report's tables, under the row's label. Nothing goes
-  there if no line is left out. If that list can't be written, the exit code doesn't change.
+- **Should the noise and the doubt add up?** They do, since it's withheld if any leads within the
+  doubt fit about as well with an Rb beyond the tolerance. So even in series, a doubt of 4.4% of Rb
+  can withhold it at a tolerance of 5%, if the sweep leaves Rb open by the rest. Counting only a
+  quite different fit would give such cells an answer.
 
 ## Rules that must always hold
 1. A fitted resistance is never negative, even if the leads' is more than I measured.
@@ -52,10 +53,12 @@ With `--lead-ohms` or `--short`:
   disagreement and rivals.
 - The chosen model is also refitted with the leads off by the doubt, each way. If that moves the
   conductivity beyond the tolerance, it's withheld in the same words, after every other reason.
-- So it is if any leads within the doubt let the chosen model fit about as well as the fit that's
-  shown, or better, with an Rb beyond the tolerance.
+- It's also withheld, in those words and as late, if any leads within the doubt let the chosen model
+  fit about as well as the fit that's shown, or better, with an Rb beyond the tolerance.
 
 With `--row`:
+- Left-out lines go to standard error, in the report's tables, under the row's label. Nothing goes
+  there if no line is left out. If that list can't be written, the exit code doesn't change.
 - The label is the next argument, whatever that is, even if it starts with a dash.
 - The label is written byte for byte, even if it isn't UTF-8. One that starts with a byte-order mark
   isn't quoted for that, and one that looks like a formula isn't marked.

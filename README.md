@@ -145,7 +145,7 @@ share a name, as in `Rb-p(R1,C1)-p(R2-W,C2)`. Every model has one `Rb`.
   and no more inductive or negative readings than usable ones.
 
 ## Limits
-Beyond the first three of these, a conductivity can be wrong with no warning.
+Each of the first six can make a conductivity wrong with no warning.
 - **The answer is only as good as the candidates.** If the cell has an arc at or above the top of
   the sweep, and no candidate does, its resistance can be taken for the electrolyte's. With 20 ohm
   in series with an arc of 150 whose top is at 2 MHz, measured up to 100 kHz, `-m Rb` gives the
@@ -155,6 +155,12 @@ Beyond the first three of these, a conductivity can be wrong with no warning.
   inductive.
 - **The leads are taken to have at most 10 µH,** an error that all the readings share to be at most
   about 0.1%, and the cell to be two parallel plates.
+- **Sweeps that are joined with no header between them are taken for one cell.** The answer may then
+  be true of neither.
+- **A file that's cut off inside its last number is believed,** as when `-2.2524e+02` is cut to
+  `-2.2524e+0`.
+- **One bad reading, or noise with a candidate that's slightly wrong, can move the answer beyond the
+  tolerance.** The report's leftover errors may show it, but a row has none.
 - **Adequate means only that the misfit is within `--max-misfit`,** and all adequate models count
   alike. So a larger model that the sweep can't rule out can block the answer, until you measure
   more or take it off the list.
@@ -166,8 +172,7 @@ Beyond the first three of these, a conductivity can be wrong with no warning.
 The proofs show that the verdict follows from the fits that the search finds. They don't show that
 it finds every fit that matters, so **it isn't proved that a reported conductivity is right.** Nor
 is it proved that a run ends with a report and not an error. Both are tested, on simulated cells and
-on no real measurements. REVIEWS.md has two cells with two arcs each, whose leads make the answer 3
-and 20 times too low with no warning.
+on no real measurements.
 
 A *rival* is a fit of the same model that's about as good, but whose Rb is off by the tolerance or
 more. A *refit* fits a model again, starting from its best fit, with the leads off by the doubt.
@@ -183,7 +188,7 @@ more. A *refit* fits a model again, starting from its best fit, with the leads o
 - Proved: the doubt is `--lead-error` of the leads' resistance, and no `--min-hz`, `--max-hz` or
   `--skip-line` applies to the short.
 - Only tested: opening the file, splitting its text into lines and cells, reading a number, and
-  which reason a line gets if it's damaged or several apply. Also the short's averages, its
+  which other reason a line gets if it's damaged or several apply. Also the short's averages, its
   interpolation, and its highest and lowest frequencies.
 
 **Fitting**
@@ -204,8 +209,8 @@ more. A *refit* fits a model again, starting from its best fit, with the leads o
   elements' formulas, the C calls, taking the leads' resistance out, the value of `leads.L`, and
   that a leftover is (measured − fitted) / |Z| for the values shown.
 - Only tested: finding the best fit, finding a rival, how much worse still counts as "about as
-  good", and that a refit finds how far the doubt moves Rb. A rival that needs the leads' inductance
-  can be missed, and so can a large move.
+  good", and that a refit finds how far the doubt moves Rb. So is that a fit keeps the leads within
+  10 µH and their doubt. The best fit or a rival can be missed, with or without leads.
 
 **The verdict**
 - Proved: once the sweep is fitted, a conductivity is given exactly when all of these hold:
