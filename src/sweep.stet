@@ -242,6 +242,7 @@ pub fn read(lines: [Str], filter: Filter) -> Sweep {
   }
 
   used.sort_by(point => -point.hz)
+  prove every i in 1..used.size { -used[i - 1].hz <= -used[i].hz }
   Sweep { header_line: header + 1, used, left_out }
 }
 
