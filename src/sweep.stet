@@ -97,6 +97,12 @@ type Reading = complete(F64, Complex) | incomplete(F64?, Reason)
 // A comment or a header is known by its text, and not by the cells that this layout looks at. The #
 // may be in a column that's ignored, and another sweep may have other columns.
 fn Layout.read(self, line: Str) -> Reading {
+  claim if line.starts_with("#") or is_header(line) {
+    result is :incomplete(none, _)
+  } else {
+    identical(result, @read_cells(line))
+  }
+
   if line.starts_with("#") { return :incomplete(none, :commented_out) }
   if line.lower_ascii().contains("frequency_hz") { return :incomplete(none, :second_header) }
   @read_cells(line)
