@@ -18,14 +18,22 @@ const rough = """
   1,50,-15915
   """
 
-const cell = "--gap-cm 0.5 --area-cm2 2"
+pub const cell = "--gap-cm 0.5 --area-cm2 2"
 
 const check_signs =
   "Conductivity withheld: most of the sweep is inductive or negative, so check its signs."
 
-fn with_tool(scene: fn()) {
-  scenarios.run(main, autostart: false, files: [("rough.csv", rough)], scene)
+const sweeps = embed "command/sweeps/"
+
+// The machine has each file of command/sweeps/, under its own name.
+pub fn with_tool(scene: fn()) {
+  scenarios.run(main, autostart: false, files: [("rough.csv", rough)], () => {
+    for (name, bytes) in sweeps { scenarios.write_file(name, bytes) }
+    scene()
+  })
 }
+
+pub fn text_of(file: Str) -> Text { scenarios.read_file(file) else panic("there's no {file}") }
 
 // Returns the exit code and the first line of the report.
 fn headline(points: [Point], options: Str) -> (Int, Text) {
@@ -38,7 +46,7 @@ fn at_each_hertz(readings: [Complex]) -> List<Point> {
   List.filled_by(readings.size, i => Point { line: i + 2, hz: F64(i + 1), ohms: readings[i] })
 }
 
-fn refusal(message: Str) -> CommandResult {
+pub fn refusal(message: Str) -> CommandResult {
   CommandResult { exit_code: 2, stderr: "eisfit: {message}\n" }
 }
 
@@ -314,7 +322,7 @@ test "options that make no sense are refused" with scenarios {
   })
 }
 
-const coin = "--gap-cm 0.0025 --area-cm2 2"
+pub const coin = "--gap-cm 0.0025 --area-cm2 2"
 
 const long_cables = """
   frequency_hz,real_ohm,imag_ohm
