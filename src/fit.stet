@@ -5,7 +5,7 @@ import ./leads { Leads }
 import ./least_squares { Solution }
 import ./model { Model, shows_bulk }
 import ./noise
-import ./rival { allowance_for, rival_with_doubt, rival_with_leads, rival_within_noise }
+import ./rival { Benchmark }
 import ./search
 import ./target { Target }
 
@@ -59,31 +59,32 @@ pub fn Fit.of(model: Model, target: Target, tolerance: Amount) -> Fit {
 
   // A rival to this Rb is always looked for at the user's tolerance, among all that the search
   // returned, and with the allowance for the noise.
-  claim any rival.find_rival(_, against, given, around, allowed, asked, _) returned _ {
-    asked == tolerance
+  claim any Benchmark.find_rival(benchmark, _, against, known, _) returned _ {
+    benchmark.tolerance == tolerance
+      and size_at(benchmark.bulk_level) == result.bulk_ohms
       and identical(against, target)
-      and (any noise.allowance(_, _) returned allowance { identical(allowed, allowance) })
-      and size_at(around) == result.bulk_ohms
-      and any search.best_fits(_, _) returned solutions { identical(given, solutions) }
+      and (any noise.allowance(_, _) returned allowed { identical(benchmark.allowance, allowed) })
+      and any search.best_fits(_, _) returned solutions {
+        identical(known, solutions) and identical(benchmark.cost, solutions[0].cost)
+      }
   }
 
-  // Rb isn't called determined until the leads have been tried too.
-  claim if result.rival_ohms is none { rival_with_leads returned none }
+  // Rb isn't called determined until the inductance of leads that weren't given has been tried too.
+  claim if result.rival_ohms is none { rival.find_with_stray_inductance returned none }
 
   // One that's found is reported.
-  claim every rival.find_rival(_, against, _, _, _, _, _) returned level {
-    ohms = level.map(found => size_at(found))
-    level is none
+  claim every Benchmark.find_rival(_, _, against, _, _) returned ohms {
+    ohms is none
       or identical(result.rival_ohms, ohms)
       or (against.max_shift > 0 and identical(result.doubt_rival_ohms, ohms))
   }
 
   // If there's none, one is looked for with the leads anywhere within their doubt.
   claim if result.rival_ohms is none and target.leads is some(leads) and leads.doubt > 0 {
-    any rival.find_rival(_, against, _, around, _, asked, _) returned _ {
+    any Benchmark.find_rival(benchmark, _, against, _, _) returned _ {
       identical(against, target.with_doubt(leads.doubt))
-        and asked == tolerance
-        and size_at(around) == result.bulk_ohms
+        and benchmark.tolerance == tolerance
+        and size_at(benchmark.bulk_level) == result.bulk_ohms
     }
   }
 
@@ -101,12 +102,10 @@ pub fn Fit.of(model: Model, target: Target, tolerance: Amount) -> Fit {
   best = solutions[0]
   leftovers = target.leftovers(model, best.parameters)
   squares = leftovers.sum(z => z.re * z.re + z.im * z.im)
-  level = best.parameters[model.bulk]
-  allowance = allowance_for(model, target, best)
-  plain_rival = rival_within_noise(model, target, solutions, level, allowance, tolerance)
-    else rival_with_leads(model, target, solutions, tolerance)
-  doubt_rival = if plain_rival is none {
-    rival_with_doubt(model, target, solutions, tolerance)
+  benchmark = Benchmark.of(model, target, best, tolerance)
+  rival_ohms = rival.find(model, target, solutions, benchmark)
+  doubt_rival_ohms = if rival_ohms is none {
+    rival.find_with_doubt(model, target, solutions, benchmark)
   } else {
     none
   }
@@ -121,12 +120,12 @@ pub fn Fit.of(model: Model, target: Target, tolerance: Amount) -> Fit {
     name: model.name,
     parameter_count: target.parameter_count(model),
     values: target.values(model, best.parameters),
-    bulk_ohms: size_at(level),
+    bulk_ohms: size_at(best.parameters[model.bulk]),
     leftovers,
     misfit: (squares / F64(leftovers.size)).sqrt(),
-    rival_ohms: plain_rival.map(found => size_at(found)),
+    rival_ohms,
     shifted_ohms,
-    doubt_rival_ohms: doubt_rival.map(found => size_at(found)),
+    doubt_rival_ohms,
   }
 }
 

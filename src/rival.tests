@@ -37,8 +37,8 @@ test "a rival is looked for above Rb as well as below" {
   // With Rb held any higher, the parallel resistor can make up for it, but not with Rb lower.
   (model, target) = (Model.parse("p(Rb,R1)"), Target.new(with_errors(0)))
   best = Solution { parameters: [F64(50).ln(), F64(1e5).ln()], cost: 0 }
-  expect find_rival(model, target, [best], best.parameters[0], 1e-6, 0.05) is some(level)
-    and level.exp().is_near(52.5, 1e-9)
+  benchmark = Benchmark { cost: 0, allowance: 1e-6, bulk_level: F64(50).ln(), tolerance: 0.05 }
+  expect find(model, target, [best], benchmark) is some(ohms) and ohms.is_near(52.5, 1e-9)
 }
 
 test "a model with another resistance that can stand in for Rb has a rival" {

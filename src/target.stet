@@ -59,7 +59,9 @@ pub fn Target.new(points: [Point], leads: Leads? = none) -> Target {
 }
 
 // A fit to this target gets whatever inductance suits it best, though the user gave no leads.
-pub fn Target.with_leads(self) -> Target { Target { ..self, max_henries: max_lead_henries } }
+pub fn Target.with_stray_inductance(self) -> Target {
+  Target { ..self, max_henries: max_lead_henries }
+}
 
 // A fit to this target also gets whatever resistance in the leads suits it best, within the doubt.
 pub fn Target.with_doubt(self, doubt: F64) -> Target { Target { ..self, max_shift: doubt } }
