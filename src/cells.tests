@@ -36,6 +36,11 @@ pub fn randles(w: F64) -> Complex {
   resistor(20) + parallel(resistor(150) + diffusion, cpe(1e-5, 0.9, w))
 }
 
+// 2 ohms of electrolyte, behind leads of 0.3.
+pub fn coin_cell(henries: F64, w: F64) -> Complex {
+  resistor(0.3) + inductor(henries, w) + resistor(2) + cpe(2e-5, 0.9, w)
+}
+
 // Noise is the standard deviation of each part, as a fraction of |Z|.
 pub data Scan {
   top_hz: F64 = 1e5,

@@ -1,8 +1,8 @@
 // Fits one model to a sweep, and gathers all that the verdict and the report need to know of it.
 import ./complex { Complex }
+import ./doubt { Refits }
 import ./elements { Amount, Value, size_at }
 import ./leads { Leads }
-import ./least_squares { Solution }
 import ./model { Model, shows_bulk }
 import ./noise
 import ./rival { Benchmark }
@@ -14,19 +14,10 @@ pub data Fit {
   parameter_count: Size,
   values: List<Value>,
   bulk_ohms: Amount,
-  leftovers: List<Complex>,  // One for each point, as a fraction of its |Z|.
-  misfit: Amount,            // The root mean square of the leftovers.
-  rival_ohms: Amount?,       // An Rb beyond the tolerance that fits as well, if one was found.
-  // Rb as refitted with the leads off by their doubt, each way, if there's any doubt.
-  shifted_ohms: List<Amount> = [],
-  // A rival's Rb, if the only one that was found needs other leads within the doubt.
-  doubt_rival_ohms: Amount? = none,
-}
-
-// Returns the Rb that fits if the leads have this much more resistance than was thought.
-fn shifted_bulk(model: Model, target: Target, best: Solution, ohms: F64) -> Amount {
-  refitted = target.shifted(ohms).descend(model, best.parameters, target.bounds(model))
-  size_at(refitted.parameters[model.bulk])
+  leftovers: List<Complex>,      // One for each point, as a fraction of its |Z|.
+  misfit: Amount,                // The root mean square of the leftovers.
+  rival_ohms: Amount?,           // An Rb beyond the tolerance that fits as well, if one was found.
+  doubt_refits: Refits? = none,  // There are none if there's no doubt in the leads.
 }
 
 // The tolerance is a fraction.
@@ -76,13 +67,13 @@ pub fn Fit.of(model: Model, target: Target, tolerance: Amount) -> Fit {
   claim every Benchmark.find_rival(_, _, against, _, _) returned ohms {
     ohms is none
       or identical(result.rival_ohms, ohms)
-      or (against.max_shift > 0 and identical(result.doubt_rival_ohms, ohms))
+      or (against.max_ohms_off > 0 and identical(result.doubt_refits?.rival_ohms, ohms))
   }
 
   // If there's none, one is looked for with the leads anywhere within their doubt.
   claim if result.rival_ohms is none and target.leads is some(leads) and leads.doubt > 0 {
     any Benchmark.find_rival(benchmark, _, against, _, _) returned _ {
-      identical(against, target.with_doubt(leads.doubt))
+      identical(against, target.with_leads_off_by_up_to(leads.doubt))
         and benchmark.tolerance == tolerance
         and size_at(benchmark.bulk_level) == result.bulk_ohms
     }
@@ -90,11 +81,12 @@ pub fn Fit.of(model: Model, target: Target, tolerance: Amount) -> Fit {
 
   // The doubt in the leads is tried in both directions, and both results are reported.
   claim if target.leads is some(leads) and leads.doubt > 0 {
-    (any shifted_bulk(_, _, _, ohms) returned bulk {
-      ohms == -leads.doubt and result.shifted_ohms.get(0) == bulk
-    })
-      and any shifted_bulk(_, _, _, ohms) returned bulk {
-        ohms == leads.doubt and result.shifted_ohms.get(1) == bulk
+    result.doubt_refits is some(refits)
+      and (any doubt.refitted_bulk(_, _, _, ohms) returned bulk {
+        ohms == -leads.doubt and refits.bulk_if_less == bulk
+      })
+      and any doubt.refitted_bulk(_, _, _, ohms) returned bulk {
+        ohms == leads.doubt and refits.bulk_if_more == bulk
       }
   }
 
@@ -104,18 +96,6 @@ pub fn Fit.of(model: Model, target: Target, tolerance: Amount) -> Fit {
   squares = leftovers.sum(z => z.re * z.re + z.im * z.im)
   benchmark = Benchmark.of(model, target, best, tolerance)
   rival_ohms = rival.find(model, target, solutions, benchmark)
-  doubt_rival_ohms = if rival_ohms is none {
-    rival.find_with_doubt(model, target, solutions, benchmark)
-  } else {
-    none
-  }
-
-  shifted_ohms: List<Amount> = if target.leads?.doubt is some(doubt) and doubt > 0 {
-    [shifted_bulk(model, target, best, -doubt), shifted_bulk(model, target, best, doubt)]
-  } else {
-    []
-  }
-
   Fit {
     name: model.name,
     parameter_count: target.parameter_count(model),
@@ -124,8 +104,7 @@ pub fn Fit.of(model: Model, target: Target, tolerance: Amount) -> Fit {
     leftovers,
     misfit: (squares / F64(leftovers.size)).sqrt(),
     rival_ohms,
-    shifted_ohms,
-    doubt_rival_ohms,
+    doubt_refits: doubt.refit(model, target, solutions, benchmark, rival_ohms is not none),
   }
 }
 

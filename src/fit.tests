@@ -1,5 +1,7 @@
 import math { tau }
-import ./cells { Boundary, Scan, capacitor, finite_diffusion, inductor, parallel, resistor }
+import ./cells {
+  Boundary, Scan, capacitor, coin_cell, finite_diffusion, inductor, parallel, resistor,
+}
 import ./sweep { Point }
 
 pub fn fitted(model: Str, points: [Point]) -> Fit {
@@ -150,11 +152,6 @@ pub fn fitted_with_leads(model: Str, points: [Point], lead_ohms: Amount) -> Fit 
   Fit.of(Model.parse(model), Target.new(points, Leads.constant(lead_ohms, 0)), 0.05)
 }
 
-// 2 ohms of electrolyte, behind leads of 0.3.
-fn coin_cell(henries: F64, w: F64) -> Complex {
-  resistor(0.3) + inductor(henries, w) + resistor(2) + cells.cpe(2e-5, 0.9, w)
-}
-
 test "with leads, an exact sweep gives back the cell's values and then the inductance" {
   henries = each(1e-8, 1e-6, 9.9e-6)
   fit = fitted_with_leads("Rb-CPE", Scan { top_hz: 1e6 }.measure(w => coin_cell(henries, w)), 0.3)
@@ -191,28 +188,4 @@ test "with any leads, no readings make a value negative or the misfit undefined"
   repeated = List.filled_by(6, i => points[i % points.size])
   fit = fitted_with_leads("p(Rb,C)-W", repeated, each(0.0, 4.0, 1e30))
   expect fit.misfit.is_finite() and fit.values.all(value => value.amount >= 0)
-}
-
-test "an Rb that's in series moves by just the doubt, each way" {
-  points = Scan { top_hz: 1e6, noise: 0.002 }.measure(w => coin_cell(1e-6, w))
-  fit = Fit.of(Model.parse("Rb-CPE"), Target.new(points, Leads.constant(0.3, 0.5)), 0.05)
-  [higher, lower] = fit.shifted_ohms else panic("there's a refit each way")
-  expect higher.is_near(fit.bulk_ohms + 0.15, 1e-7) and lower.is_near(fit.bulk_ohms - 0.15, 1e-7)
-}
-
-test "a doubt that's within the tolerance gives a rival if the noise makes up the rest" {
-  // This Rb of 2 may be 0.095 less within the tolerance, and the noise leaves it open by about
-  // 0.01.
-  points = Scan { top_hz: 1e6 }.measure(w => coin_cell(1e-6, w))
-  (doubt, has_rival) = each((0.08, false), (0.094, true))
-  target = Target.new(points, Leads.constant(0.3, doubt / 0.3))
-  fit = Fit.of(Model.parse("Rb-CPE"), target, 0.05)
-  expect fit.rival_ohms is none and (fit.doubt_rival_ohms is not none) == has_rival
-}
-
-test "a fit may move the leads either way, by their doubt and no more" {
-  model = Model.parse("Rb")
-  freed = Target.new(with_errors(0)).with_doubt(1)
-  (ohms, leftover) = each((49.0, 0.0), (50.5, 0.0), (51.0, 0.0), (48.0, 0.02), (52.0, -0.02))
-  expect freed.leftovers(model, [ohms.ln()])[0].re.is_near(leftover, 1e-12)
 }

@@ -72,24 +72,8 @@ fn find_with_stray_inductance(
   find_from(model, freed, [refitted] + search.with_freed_leads(model, freed, solutions), benchmark)
 }
 
-// Looks for a rival with the leads' resistance anywhere within the doubt. It only has to be about
-// as good as the fit that's reported, even if others are now better.
-pub fn find_with_doubt(
-  model: Model,
-  target: Target,
-  solutions: [Solution],
-  benchmark: Benchmark,
-) -> Amount? {
-  doubt = try target.leads?.doubt
-  if doubt == 0 { return none }
-
-  freed = target.with_doubt(doubt)
-  known = [solutions[0]] + search.with_freed_leads(model, freed, solutions)
-  find_from(model, freed, known, benchmark)
-}
-
 // Looks for a rival among the known solutions, and by starting from them and from any fresh starts.
-fn find_from(
+pub fn find_from(
   model: Model,
   target: Target,
   known: [Solution],

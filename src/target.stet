@@ -12,7 +12,7 @@ pub type Target {
   pub readonly points: List<Point>,
   pub readonly w0: F64,  // The angular frequency at the middle of the sweep, on a log scale.
   pub readonly leads: Leads?,
-  pub readonly max_shift: F64 = 0,  // How many ohms a fit may move the leads' resistance by.
+  pub readonly max_ohms_off: F64 = 0,  // How far a fit may move the leads' resistance.
   cell_ohms: List<Complex>,  // Each point's impedance, less the leads' resistance.
   ratios: List<F64>,  // Each point's w/w0.
   weights: List<F64>,  // Each point's measured 1/|Z|, so that large ones don't drown out the rest.
@@ -63,12 +63,14 @@ pub fn Target.with_stray_inductance(self) -> Target {
   Target { ..self, max_henries: max_lead_henries }
 }
 
-// A fit to this target also gets whatever resistance in the leads suits it best, within the doubt.
-pub fn Target.with_doubt(self, doubt: F64) -> Target { Target { ..self, max_shift: doubt } }
-
 // The same sweep, if the leads have this much more resistance at every frequency.
-pub fn Target.shifted(self, ohms: F64) -> Target {
+pub fn Target.with_leads_off_by(self, ohms: F64) -> Target {
   Target { ..self, cell_ohms: @cell_ohms.map(z => z - one * ohms) }
+}
+
+// The same, but each fit is off by whatever suits it best, up to this much either way.
+pub fn Target.with_leads_off_by_up_to(self, ohms: F64) -> Target {
+  Target { ..self, max_ohms_off: ohms }
 }
 
 // Counts the parameters of a fit. The inductance of leads that the user gave is one more.
@@ -207,7 +209,10 @@ fn Target.residuals(self, model: Model, parameters: [F64]) -> Residuals {
   // An inductance changes only the imaginary parts, and a resistance only the real ones. So the
   // best of each doesn't depend on the other.
   if @max_henries > 0 { add_best(edit residuals, @per_henry, 0, @max_henries) }
-  if @max_shift > 0 { add_best(edit residuals, @per_ohm, -@max_shift, @max_shift) }
+  if @max_ohms_off > 0 {
+    add_best(edit residuals, @per_ohm, -@max_ohms_off, @max_ohms_off)
+  }
+
   residuals
 }
 

@@ -72,18 +72,23 @@ fn contradicts(entry: LeftOut, fit: Fit, limits: Limits, leads: Leads?) -> Bool 
   with_noise >= 0 and with_noise * (1 + limits.tolerance) < fit.bulk_ohms
 }
 
+// The doubt in the leads is too much if it could move Rb beyond the tolerance. There are two ways
+// to tell, which are to subtract it from Rb and to refit the model.
+
 // If the leads have more resistance than was thought, Rb is that much less. That moves the
 // conductivity further than an error the other way does.
-fn is_lost_in_doubt(fit: Fit, doubt: Amount, limits: Limits) -> Bool {
+fn fails_doubt_subtraction(fit: Fit, doubt: Amount, limits: Limits) -> Bool {
   (fit.bulk_ohms - doubt) * (1 + limits.tolerance) < fit.bulk_ohms
 }
 
 // Unless Rb is in series with the rest, an ohm in the leads can move it by more than an ohm, or
 // make quite another fit as good.
-fn is_moved_by_doubt(fit: Fit, limits: Limits) -> Bool {
+fn fails_doubt_refits(fit: Fit, limits: Limits) -> Bool {
+  refits = fit.doubt_refits else return false
   factor = 1 + limits.tolerance
-  fit.doubt_rival_ohms is not none
-    or fit.shifted_ohms.any(ohms => ohms * factor < fit.bulk_ohms or fit.bulk_ohms * factor < ohms)
+  refits.rival_ohms is not none or [refits.bulk_if_less, refits.bulk_if_more].any(ohms => {
+    ohms * factor < fit.bulk_ohms or fit.bulk_ohms * factor < ohms
+  })
 }
 
 pub fn decide(
@@ -102,8 +107,8 @@ pub fn decide(
       and every i, fit in fits {
         if is_simplest_adequate(fits, limits, i) {
           left_out.all(entry => not is_inductive_below(entry, fit.bulk_ohms, limits, leads))
-            and not is_doubt_too_large(fit, limits, leads)
-            and (leads is none or withstands_doubt(fit, limits))
+            and not subtraction_moves_too_far(fit, limits, leads)
+            and (leads is none or not refits_move_too_far(fit, limits))
         }
       })
 
@@ -126,26 +131,26 @@ pub fn decide(
       entry.line == line and is_inductive_below(entry, fits[chosen].bulk_ohms, limits, leads)
     })
     :doubtful(chosen, doubt) => leads?.doubt == doubt
-      and (is_doubt_too_large(fits[chosen], limits, leads)
-        or not withstands_doubt(fits[chosen], limits))
+      and (subtraction_moves_too_far(fits[chosen], limits, leads)
+        or refits_move_too_far(fits[chosen], limits))
     :disputed(_, first, second) => are_in_dispute(fits, cell, limits, first, second)
     :ambiguous(_, culprit, rival_ohms) => culprit < fits.size
       and fits[culprit].misfit <= limits.max_misfit
       and fits[culprit].rival_ohms == rival_ohms
   }
 
-  // An inductive line is named before the doubt, and the doubt's formula before a dispute or a
-  // rival.
+  // An inductive line is named before the doubt, and its subtraction before a dispute or a rival.
   claim if result is :doubtful(chosen, _) {
     left_out.all(entry => not is_inductive_below(entry, fits[chosen].bulk_ohms, limits, leads))
   }
 
   claim if result is :disputed(chosen, _, _) | :ambiguous(chosen, _, _) {
-    not is_doubt_too_large(fits[chosen], limits, leads)
+    not subtraction_moves_too_far(fits[chosen], limits, leads)
   }
 
-  // Beyond its formula, the doubt comes after every other reason.
-  claim if result is :doubtful(chosen, _) and not is_doubt_too_large(fits[chosen], limits, leads) {
+  // The doubt's refits come after every other reason.
+  claim if result is :doubtful(chosen, _)
+      and not subtraction_moves_too_far(fits[chosen], limits, leads) {
     all_adequate_agree(fits, cell, limits)
       and fits.all(fit => fit.misfit > limits.max_misfit or fit.rival_ohms is none)
   }
@@ -170,7 +175,7 @@ pub fn decide(
     return :contradicted(chosen, entry.line)
   }
 
-  if leads?.doubt is some(doubt) and is_lost_in_doubt(fits[chosen], doubt, limits) {
+  if leads?.doubt is some(doubt) and fails_doubt_subtraction(fits[chosen], doubt, limits) {
     return :doubtful(chosen, doubt)
   }
 
@@ -186,7 +191,7 @@ pub fn decide(
   }
 
   // This comes last, since an Rb that the sweep leaves open can drift in any refit.
-  if leads?.doubt is some(doubt) and is_moved_by_doubt(fits[chosen], limits) {
+  if leads?.doubt is some(doubt) and fails_doubt_refits(fits[chosen], limits) {
     return :doubtful(chosen, doubt)
   }
 
@@ -219,15 +224,19 @@ spec fn is_inductive_below(entry: LeftOut, bulk_ohms: F64, limits: Limits, leads
   highest_real >= 0 and bulk_ohms > highest_real * (1 + limits.tolerance)
 }
 
-spec fn is_doubt_too_large(fit: Fit, limits: Limits, leads: Leads?) -> Bool {
+spec fn subtraction_moves_too_far(fit: Fit, limits: Limits, leads: Leads?) -> Bool {
   leads is some(known) and fit.bulk_ohms > (fit.bulk_ohms - known.doubt) * (1 + limits.tolerance)
 }
 
-spec fn withstands_doubt(fit: Fit, limits: Limits) -> Bool {
-  fit.doubt_rival_ohms is none and every ohms in fit.shifted_ohms {
-    not (ohms > fit.bulk_ohms * (1 + limits.tolerance))
-      and not (fit.bulk_ohms > ohms * (1 + limits.tolerance))
-  }
+spec fn refits_move_too_far(fit: Fit, limits: Limits) -> Bool {
+  fit.doubt_refits is some(refits)
+    and (refits.rival_ohms is not none
+      or are_too_far_apart(refits.bulk_if_less, fit.bulk_ohms, limits)
+      or are_too_far_apart(refits.bulk_if_more, fit.bulk_ohms, limits))
+}
+
+spec fn are_too_far_apart(a: F64, b: F64, limits: Limits) -> Bool {
+  a > b * (1 + limits.tolerance) or b > a * (1 + limits.tolerance)
 }
 
 spec fn are_in_dispute(fits: [Fit], cell: Cell, limits: Limits, first: Int, second: Int) -> Bool {

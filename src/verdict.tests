@@ -1,4 +1,5 @@
 import ./complex { Complex }
+import ./doubt { Refits }
 
 const cell = Cell { gap_cm: 0.5, area_cm2: 2 }
 const limits = Limits { max_misfit: 0.02, tolerance: 0.25 }
@@ -103,24 +104,31 @@ test "what comes off an inductive reading is the short's resistance at its own f
   expect decide([fit_with(2, 0.01, 26.3)], left_out, cell, limits, leads) == :contradicted(0, 2)
 }
 
+fn Fit.refitted(
+  self,
+  bulk_if_less: Amount,
+  bulk_if_more: Amount,
+  rival_ohms: Amount? = none,
+) -> Fit {
+  Fit { ..self, doubt_refits: Refits { bulk_if_less, bulk_if_more, rival_ohms } }
+}
+
 test "a refit with the leads off by their doubt may move Rb by the tolerance, and no more" {
   (fit, leads) = (fit_with(2, 0.01, 50), Leads.constant(4, 0.25))
-  expect decide([Fit { ..fit, shifted_ohms: [62.5, 40] }], [], cell, limits, leads)
-    == :determined(0, 0.005)
+  expect decide([fit.refitted(62.5, 40)], [], cell, limits, leads) == :determined(0, 0.005)
 
-  moved = Fit { ..fit, shifted_ohms: [62.5, 39.9] }
+  moved = fit.refitted(62.5, 39.9)
   expect decide([moved], [], cell, limits, leads) == :doubtful(0, 1)
-  expect decide([Fit { ..fit, shifted_ohms: [62.6, 40] }], [], cell, limits, leads)
-    == :doubtful(0, 1)
+  expect decide([fit.refitted(62.6, 40)], [], cell, limits, leads) == :doubtful(0, 1)
   expect decide([Fit { ..moved, rival_ohms: 30 }], [], cell, limits, leads) == :ambiguous(0, 0, 30)
 }
 
 test "a rival within the doubt matters in the chosen model alone, and after every other reason" {
   (fit, leads) = (fit_with(2, 0.01, 50), Leads.constant(4, 0.25))
-  moved = Fit { ..fit, doubt_rival_ohms: 20 }
+  moved = fit.refitted(50, 50, rival_ohms: 20)
   larger = fit_with(3, 0.01, 50)
   expect decide([larger, moved], [], cell, limits, leads) == :doubtful(1, 1)
-  expect decide([Fit { ..larger, doubt_rival_ohms: 20 }, fit], [], cell, limits, leads)
+  expect decide([larger.refitted(50, 50, rival_ohms: 20), fit], [], cell, limits, leads)
     == :determined(1, 0.005)
   expect decide([Fit { ..larger, rival_ohms: 30 }, moved], [], cell, limits, leads)
     == :ambiguous(1, 0, 30)
