@@ -1,5 +1,4 @@
 // A candidate circuit, such as Rb-p(R1,CPE1)-W. A dash joins parts in series, and p(…) in parallel.
-import random
 import scan
 import ./complex { Complex }
 import ./elements { Kind, Response, Value, size_at }
@@ -117,49 +116,6 @@ pub fn Model.values(self, parameters: [F64], w0: F64) -> List<Value> {
 pub spec fn shows_bulk(values: [Value], ohms: F64) -> Bool {
   values.any(value => value.name == "Rb")
     and values.all(value => value.name != "Rb" or (value.amount == ohms and value.unit == "ohm"))
-}
-
-// Trades the levels of two elements, and their shapes too if they're of one kind.
-fn exchange(edit parameters: [F64], a: Element, b: Element) {
-  count = if a.kind == b.kind { a.kind.parameter_count } else { 1 }
-  for i in 0..count { parameters.swap(a.first + i, b.first + i) }
-}
-
-// Returns the parameters with Rb and another resistor exchanged, in every way: by themselves, and
-// along with any two of the other elements, as when two arcs change places.
-pub fn Model.exchanges(self, parameters: [F64]) -> List<List<F64>> {
-  reactive = @elements.filter(element => element.kind != :resistor)
-  var variants = List<List<F64>>()
-  for resistor in @elements {
-    if resistor.kind != :resistor or resistor.first == @bulk { continue }
-
-    var exchanged = copy parameters
-    exchanged.swap(@bulk, resistor.first)
-    variants.push(exchanged)
-    for i, a in reactive {
-      for b in reactive[..i] {
-        var variant = copy exchanged
-        exchange(edit variant, a, b)
-        variants.push(variant)
-      }
-    }
-  }
-
-  variants
-}
-
-// How far a nudge typically moves a level or a time constant, as a natural log.
-const nudge = 1.5
-
-// Returns the parameters with each moved at random, apart from a CPE's exponent.
-pub fn Model.nudged(self, parameters: [F64], edit rng: random.Rng) -> List<F64> {
-  var variant = copy parameters
-  for element in @elements {
-    count = if element.kind is :constant_phase { 1 } else { element.kind.parameter_count }
-    for i in 0..count { variant[element.first + i] += nudge * rng.normal() }
-  }
-
-  variant
 }
 
 // `ratios` are the frequencies, as w/w0.

@@ -33,14 +33,6 @@ test "nested branches add up as resistors do" {
   expect ohms.re.is_near(1 / (1 / 2.2 + 1 / 3.0), 1e-12)
 }
 
-test "Rb is exchanged with each other resistor, alone and with its arc" {
-  expect Model.parse("p(Rb,CPE)-p(R1,CPE1)").exchanges([1, 2, 3, 4, 5, 6])
-    == [[4, 2, 3, 1, 5, 6], [4, 5, 6, 1, 2, 3]]
-  expect Model.parse("p(Rb,C)-p(R1,CPE1)").exchanges([1, 2, 3, 4, 5])[1] == [3, 4, 1, 2, 5]
-  expect Model.parse("p(C1,R1)-p(C,Rb)").exchanges([1, 2, 3, 4]) == [[1, 4, 3, 2], [3, 4, 1, 2]]
-  expect Model.parse("p(Rb,C)-CPE").exchanges([1, 2, 3, 4]).is_empty()
-}
-
 test "every derivative matches a finite difference" {
   model = Model.parse("p(Rb,C)-p(R1-Ws,CPE,W-p(R2,Wo))")
   parameters = List.filled_by(model.parameter_count(), i => 0.3 + 0.05 * F64(i))
@@ -52,10 +44,4 @@ test "every derivative matches a finite difference" {
     rise = model.response(above, ratios).ohms[0] - model.response(below, ratios).ohms[0]
     expect (rise / 2e-6 - slope[0]).abs() < 1e-7
   }
-}
-
-test "a nudge moves every parameter but an exponent" {
-  var rng = random.new(1)
-  nudged = Model.parse("Rb-CPE-Ws-C").nudged(List.filled(6, 0.5), edit rng)
-  expect nudged.map(parameter => parameter == 0.5) == [false, false, true, false, false, false]
 }

@@ -1,15 +1,12 @@
 // Searches for a rival: a fit of the same model that the sweep can't tell from the best, but whose
 // Rb is off by the tolerance or more.
-import random
 import ./elements { Amount, size_at }
 import ./least_squares { Bounds, Solution }
 import ./model { Model }
 import ./noise
 import ./search
+import ./starts
 import ./target { Target }
-
-// The random starts for each parameter, with Rb held at each edge of the tolerance.
-const held_starts = 2
 
 // What a rival is measured against. It may cost more than `cost` by the allowance, and its Rb has
 // to differ from the one at `bulk_level` by the tolerance, which is a fraction.
@@ -37,11 +34,7 @@ fn Benchmark.doubled(self) -> Benchmark {
 pub fn find(model: Model, target: Target, solutions: [Solution], benchmark: Benchmark) -> Amount? {
   // An element that a good fit has no use for is too far out of scale to come back, so holding Rb
   // elsewhere takes fresh starts too.
-  var rng = random.new(search.held_bulk_seed)
-  fresh = List.filled_by(held_starts * target.parameter_count(model), _ => {
-    target.random_start(model, edit rng, search.fast_share)
-  })
-
+  fresh = starts.for_held_bulk(model, target)
   find_from(model, target, solutions, benchmark, fresh)
     else find_with_stray_inductance(model, target, solutions, benchmark, fresh)
 }
@@ -112,11 +105,11 @@ fn Benchmark.find_rival(
 
   // The good fits may all be in the same part of a flat valley. So hold Rb at each edge of the
   // tolerance, and see whether the other elements can make up for it.
-  starts = good.map(solution => solution.parameters) + fresh
+  origins = good.map(solution => solution.parameters) + fresh
   var bounds = target.bounds(model)
   for edge in [@bulk_level - margin, @bulk_level + margin] {
     bounds[model.bulk] = Bounds { low: edge, high: edge }
-    if starts.any(start => target.descend(model, start, bounds).cost <= ceiling) {
+    if origins.any(start => target.descend(model, start, bounds).cost <= ceiling) {
       return size_at(edge)
     }
   }

@@ -1,4 +1,5 @@
 import math { tau }
+import random
 import ./cells { Scan, capacitor, parallel, resistor }
 import ./fit { Fit, fitted, fitted_with_leads, with_errors }
 import ./sweep { Point }

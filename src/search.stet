@@ -2,15 +2,8 @@
 import random
 import ./least_squares { Solution }
 import ./model { Model }
+import ./starts
 import ./target { Target }
-
-// The random starts for each parameter: inside the sweep, and partly above it.
-const inside_starts = 8
-const fast_starts = 4
-
-// Those that are only scouted: in the lower part of the sweep, and near the best fit.
-const low_starts = 12
-const nudged_starts = 4
 
 // A model with fewer parameters has few valleys, and the other starts reach them.
 const min_parameters_to_scout = 6
@@ -18,35 +11,17 @@ const min_parameters_to_scout = 6
 // By this many trials, a start shows whether it's promising. The others can creep on for hundreds.
 const max_scouting_trials = 50
 
-// Those of a second search, with freer leads: inside the sweep, and as many partly above it. One
-// that hasn't arrived after so many trials is only creeping, which can take hundreds more.
-const freed_starts = 2
-const freed_trials = 100
-
-// The share of the elements that are above the sweep, in a start that's partly there.
-pub const fast_share = 0.6
-
-// The seeds are fixed, so that the same sweep always gives the same report. Each search has its
-// own, or it would draw the same numbers as an earlier one, and try much the same starts again.
-const best_fit_seed = 1
-pub const held_bulk_seed = 2
-const freed_leads_seed = 3
+// In a search with freer leads, a start that hasn't arrived after so many trials is only creeping.
+const max_freed_trials = 100
 
 // Returns where each start ended, with the best first.
 pub fn best_fits(model: Model, target: Target) -> List<Solution> {
   claim every solution in result { not (solution.cost < result[0].cost) }
 
   bounds = target.bounds(model)
-  var rng = random.new(best_fit_seed), solutions = List<Solution>()
-  for _ in 0..inside_starts * target.parameter_count(model) {
-    solutions.push(target.descend(model, target.random_start(model, edit rng), bounds))
-  }
-
-  // An element that's too fast for the sweep can pass for part of Rb, or hide Rb's own arc.
-  for _ in 0..fast_starts * target.parameter_count(model) {
-    solutions.push(target.descend(model, target.random_start(model, edit rng, fast_share), bounds))
-  }
-
+  var rng = random.new(starts.best_fit_seed)
+  spread = starts.spread(model, target, edit rng)
+  var solutions = spread.map(start => target.descend(model, start, bounds))
   solutions.sort_by(solution => solution.cost)
   if model.parameter_count() >= min_parameters_to_scout {
     scouted = scout_overlaps(model, target, solutions, edit rng)
@@ -56,7 +31,7 @@ pub fn best_fits(model: Model, target: Target) -> List<Solution> {
   // Which arc is the electrolyte's is too important to leave to chance. And no random start has
   // a time constant that's too slow for the sweep, so such a one may not have been reached.
   best = copy solutions[0].parameters
-  for start in model.exchanges(best) + target.slow_diffusions(model, best) {
+  for start in starts.exchanges(model, best) + starts.slow_diffusions(model, target, best) {
     solution = target.descend(model, start, bounds)
 
     // Either change can put an element so far out of scale that the cost overflows.
@@ -77,34 +52,30 @@ fn scout_overlaps(
 ) -> Solution {
   // With half the trials that the earlier starts took, this takes less time than they did.
   trials = min(earlier.sum(solution => solution.trials) / earlier.size / 2, max_scouting_trials)
-  lows = List.filled_by(low_starts * target.parameter_count(model), _ => {
-    highest = rng.below(target.points.size)
-    target.random_start(model, edit rng, highest: highest)
-  })
-
-  low = target.scout(model, lows, trials)
+  low = scout(model, target, starts.low(model, target, edit rng), trials)
   center = if low.is_better_than(earlier[0]) { low } else { earlier[0] }
-  nudges = List.filled_by(nudged_starts * target.parameter_count(model), _ => {
-    model.nudged(center.parameters, edit rng)
-  })
-
-  near = target.scout(model, nudges, trials)
+  near = scout(model, target, starts.near(model, target, center.parameters, edit rng), trials)
   if near.is_better_than(center) { near } else { center }
+}
+
+// Goes downhill for so many trials from each starting point, and then all the way from the lowest.
+fn scout(model: Model, target: Target, origins: [List<F64>], trials: Size) -> Solution {
+  require not origins.is_empty()
+
+  bounds = target.bounds(model)
+  ends = origins.map(start => target.descend(model, start, bounds, trials))
+  lowest = ends.min_by(end => end.cost) else panic("there's a start")
+  target.descend(model, lowest.parameters, bounds)
 }
 
 // Searches again, on a target whose leads are freer than they were for the `earlier` solutions. A
 // valley that was poor then, or wasn't there at all, may now be the best. Returns the best first.
 pub fn with_freed_leads(model: Model, freed: Target, earlier: [Solution]) -> List<Solution> {
-  var starts = one_per_valley(model, earlier).map(solution => solution.parameters)
-  starts.append(model.exchanges(earlier[0].parameters))
-  var rng = random.new(freed_leads_seed)
-  for _ in 0..freed_starts * freed.parameter_count(model) {
-    starts.push(freed.random_start(model, edit rng))
-    starts.push(freed.random_start(model, edit rng, fast_share))
-  }
-
+  origins = one_per_valley(model, earlier).map(solution => solution.parameters)
+    + starts.exchanges(model, earlier[0].parameters)
+    + starts.for_freed_leads(model, freed)
   bounds = freed.bounds(model)
-  ends = starts.map(start => freed.descend(model, start, bounds, freed_trials))
+  ends = origins.map(start => freed.descend(model, start, bounds, max_freed_trials))
   one_per_valley(model, ends.filter(end => end.cost.is_finite()))
 }
 

@@ -1,6 +1,5 @@
 // The used points of a sweep, in the form that the fit works with.
 import math { tau }
-import random
 import ./complex { Complex, one }
 import ./elements { Value }
 import ./leads { Leads }
@@ -13,8 +12,8 @@ pub type Target {
   pub readonly w0: F64,  // The angular frequency at the middle of the sweep, on a log scale.
   pub readonly leads: Leads?,
   pub readonly max_ohms_off: F64 = 0,  // How far a fit may move the leads' resistance.
+  pub readonly ratios: List<F64>,  // Each point's w/w0.
   cell_ohms: List<Complex>,  // Each point's impedance, less the leads' resistance.
-  ratios: List<F64>,  // Each point's w/w0.
   weights: List<F64>,  // Each point's measured 1/|Z|, so that large ones don't drown out the rest.
   per_henry: List<F64>,  // What one henry in series would add to the weighted parts.
   per_ohm: List<F64>,  // And one ohm.
@@ -26,13 +25,6 @@ pub type Target {
 // How far the search may go beyond the sweep's own impedances and times, as a natural log. That's a
 // factor of about a million, where an element acts as a short or an open circuit.
 const reach = 14.0
-
-// How far above the sweep a fast element may start, as a natural log. That's about two decades.
-const fast_reach = 5.0
-
-// Values of w * time constant: where finite diffusion meets its boundary, and where it's still
-// within about 2% of semi-infinite.
-const diffusion_ends = [1.0, 10.0]
 
 // The points are in order, from the highest frequency down. With leads, a model is fitted in series
 // with their resistance, and with whatever inductance suits it best.
@@ -103,58 +95,6 @@ pub fn Target.bounds(self, model: Model) -> List<Bounds> {
   bounds
 }
 
-// Gives each element about the impedance that was measured at a frequency chosen at random, so
-// that it starts out with some effect on the sweep. `fast_share` is the chance that an element gets
-// the first point's impedance instead, and at a frequency above the sweep. The points before
-// `highest` aren't chosen.
-pub fn Target.random_start(
-  self,
-  model: Model,
-  edit rng: random.Rng,
-  fast_share: F64 = 0,
-  highest: Size = 0,
-) -> List<F64> {
-  var start = List<F64>()
-  for element in model.elements {
-    is_fast = fast_share > 0 and rng.float() < fast_share
-    at = if is_fast { 0 } else { highest + rng.below(@points.size - highest) }
-    level = @points[at].ohms.abs().ln() + rng.normal() - 0.5
-    log_ratio = @ratios[at].ln() + if is_fast { rng.float() * fast_reach } else { 0.0 }
-    match element.kind {
-      :resistor => start.push(level)
-      :capacitor => start.push(level + log_ratio)
-      :warburg => start.push(level + log_ratio / 2)
-      :constant_phase => {
-        exponent = 0.5 + rng.float() / 2
-        start.extend([level + log_ratio * exponent, exponent])
-      }
-      :short_warburg | :open_warburg => start.extend([level, -log_ratio])
-    }
-  }
-
-  start
-}
-
-// Returns the parameters with each finite diffusion element changed in turn, so that its boundary
-// shows only at the lowest frequencies. Its impedance at high frequencies stays the same.
-pub fn Target.slow_diffusions(self, model: Model, parameters: [F64]) -> List<List<F64>> {
-  lowest = extent(@ratios).low
-  var variants = List<List<F64>>()
-  for element in model.elements {
-    if element.kind is not :short_warburg | :open_warburg { continue }
-
-    for end in diffusion_ends {
-      shape = (end / lowest).ln()
-      var variant = copy parameters
-      variant[element.first] += (shape - parameters[element.first + 1]) / 2
-      variant[element.first + 1] = shape
-      variants.push(variant)
-    }
-  }
-
-  variants
-}
-
 // Returns each point's measured impedance less the fit's, as a fraction of the measured |Z|.
 pub fn Target.leftovers(self, model: Model, parameters: [F64]) -> List<Complex> {
   claim result.size == @points.size
@@ -191,16 +131,6 @@ pub fn Target.descend(
   trial_limit: Size = least_squares.max_trials,
 ) -> Solution {
   least_squares.minimize(start, bounds, parameters => @residuals(model, parameters), trial_limit)
-}
-
-// Goes downhill for so many trials from each starting point, and then all the way from the lowest.
-pub fn Target.scout(self, model: Model, starts: [List<F64>], trials: Size) -> Solution {
-  require not starts.is_empty()
-
-  bounds = @bounds(model)
-  ends = starts.map(start => @descend(model, start, bounds, trials))
-  lowest = ends.min_by(end => end.cost) else panic("there's a start")
-  @descend(model, lowest.parameters, bounds)
 }
 
 fn Target.residuals(self, model: Model, parameters: [F64]) -> Residuals {
