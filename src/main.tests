@@ -6,28 +6,18 @@ import ./cells { Scan, capacitor, parallel, resistor }
 import ./complex { Complex }
 import ./sweep { Point }
 
-// 50 ohms in series with 10 microfarads, rounded, and with a few bad lines.
-const rough = """
-  frequency_hz,real_ohm,imag_ohm
-  1e6,50,20
-  1e4,50.2,-1.6
-  1000,49.8,-16
-  100,50,overload
-  30,50,-530
-  10,50,-1592
-  1,50,-15915
-  """
-
 pub const cell = "--gap-cm 0.5 --area-cm2 2"
 
 const check_signs =
   "Conductivity withheld: most of the sweep is inductive or negative, so check its signs."
 
+const samples = embed "../samples/"
 const sweeps = embed "command/sweeps/"
 
-// The machine has each file of command/sweeps/, under its own name.
+// The machine has each file of samples/ and of command/sweeps/, under its own name.
 pub fn with_tool(scene: fn()) {
-  scenarios.run(main, autostart: false, files: [("rough.csv", rough)], () => {
+  scenarios.run(main, autostart: false, () => {
+    for (name, bytes) in samples { scenarios.write_file(name, bytes) }
     for (name, bytes) in sweeps { scenarios.write_file(name, bytes) }
     scene()
   })
@@ -82,11 +72,8 @@ test "a whole report" with scenarios {
   })
 }
 
-const sample: [u8] = embed "../samples/blocking.csv"
-
 test "the sample gives the results that README.md shows" with scenarios {
-  scenarios.run(main, autostart: false, () => {
-    scenarios.write_file("blocking.csv", sample)
+  with_tool(() => {
     expect run_command("blocking.csv {cell} -m Rb-C -m Rb-CPE -m 'p(Rb,C)-CPE'").stdout.lines()[0]
       == "Conductivity: 4.996 mS/cm"
     expect run_command("blocking.csv {cell} -m Rb-CPE --max-hz 30").stdout.lines()[0]
@@ -324,22 +311,9 @@ test "options that make no sense are refused" with scenarios {
 
 pub const coin = "--gap-cm 0.0025 --area-cm2 2"
 
-const long_cables = """
-  frequency_hz,real_ohm,imag_ohm
-  1000000,1.0178,18.822
-  300000,0.9961,5.6517
-  100000,0.99785,1.8689
-  30000,1.0002,0.5115
-  10000,0.99869,0.029535
-  3000,1.0011,-0.47468
-  1000,0.99938,-1.5696
-  300,0.99699,-5.3023
-  100,1.0383,-15.938
-  """
-
 test "leads with no resistance still have their inductance fitted" with scenarios {
   with_tool(() => {
-    outcome = run_command("- {coin} -m Rb-C --lead-ohms 0", input: long_cables)
+    outcome = run_command("long_cables.csv {coin} -m Rb-C --lead-ohms 0")
     expect outcome.exit_code == 0
     expect outcome.stdout == """
       Conductivity: 1.250 mS/cm
@@ -373,22 +347,9 @@ test "leads with no resistance still have their inductance fitted" with scenario
   })
 }
 
-const half_ohm = """
-  frequency_hz,real_ohm,imag_ohm
-  1000000,0.80758,3.1379
-  300000,0.80049,0.93735
-  100000,0.80071,0.29705
-  30000,0.79967,0.040594
-  10000,0.79913,-0.12842
-  3000,0.79951,-0.52137
-  1000,0.79839,-1.5877
-  300,0.79706,-5.3214
-  100,0.81897,-15.921
-  """
-
 test "a cell that's small beside the doubt in its leads gets no conductivity" with scenarios {
   with_tool(() => {
-    outcome = run_command("- {coin} -m Rb-C --lead-ohms 0.3", input: half_ohm)
+    outcome = run_command("half_ohm.csv {coin} -m Rb-C --lead-ohms 0.3")
     expect outcome.exit_code == 1
     expect outcome.stdout == """
       Conductivity withheld: the leads may be off by 0.03000 ohm, which is too much for an Rb of 0.4999 ohm.
@@ -422,23 +383,9 @@ test "a cell that's small beside the doubt in its leads gets no conductivity" wi
   })
 }
 
-const glitch = """
-  frequency_hz,real_ohm,imag_ohm
-  1000000,5.4898,6.2847
-  300000,5.5058,1.8767
-  100000,5.4926,0.61204
-  30000,5.5026,0.14149
-  10000,5.4933,-0.10343
-  3000,5.5039,-0.50905
-  1000,5.5088,-1.5796
-  300,5.4992,-5.3054
-  100,5.5433,-15.92
-  2000,5,2
-  """
-
 test "an inductive line is compared with Rb once the leads have come off it" with scenarios {
   with_tool(() => {
-    outcome = run_command("- {coin} -m Rb-C --lead-ohms 0.5", input: glitch)
+    outcome = run_command("glitch.csv {coin} -m Rb-C --lead-ohms 0.5")
     expect outcome.exit_code == 1
     expect outcome.stdout == """
       Conductivity withheld: line 11 is inductive, and its real part is well below the fitted Rb of 5.001 ohm, so check the signs and the leads.
@@ -482,7 +429,7 @@ test "the leads and their error may be at either end of their ranges" with scena
       ("--lead-ohms 1e30", 1, "Leads: 1.000e30 ohm, give or take 1.000e29"),
     )
 
-    outcome = run_command("- {coin} -m Rb-C {options}", input: half_ohm)
+    outcome = run_command("half_ohm.csv {coin} -m Rb-C {options}")
     expect outcome.exit_code == exit_code and outcome.stdout.lines()[2] == paragraph
   })
 }
@@ -496,20 +443,9 @@ test "the leads' inductance takes one more frequency" with scenarios {
   })
 }
 
-const coin_cell: [u8] = embed "../samples/coin_cell.csv"
-const coin_short: [u8] = embed "../samples/coin_short.csv"
-
-fn with_short(short: [u8], scene: fn()) {
-  with_tool(() => {
-    scenarios.write_file("short.csv", short)
-    scene()
-  })
-}
-
 test "the coin cell and its short give the report that README.md shows" with scenarios {
-  with_short(coin_short, () => {
-    outcome =
-      run_command("- {coin} -m Rb-C -m Rb-CPE --short short.csv", input: coin_cell.utf8_lossy())
+  with_tool(() => {
+    outcome = run_command("coin_cell.csv {coin} -m Rb-C -m Rb-CPE --short coin_short.csv")
     expect outcome.exit_code == 0
     expect outcome.stdout == """
       Conductivity: 0.6249 mS/cm
@@ -547,31 +483,9 @@ test "the coin cell and its short give the report that README.md shows" with sce
   })
 }
 
-const rising_leads = """
-  frequency_hz,real_ohm,imag_ohm
-  1000000,3.4915,6.2733
-  300000,3.4503,1.8706
-  100000,3.3995,0.60461
-  30000,3.3514,0.13612
-  10000,3.3045,-0.097988
-  3000,3.249,-0.51261
-  1000,3.1974,-1.5847
-  300,3.1922,-5.3055
-  100,3.2113,-15.914
-  """
-
-const rough_short = """
-  frequency_hz,real_ohm,imag_ohm
-  1000,0.19,0.006
-  100000,0.4,0.63
-  1000,0.21,0.006
-  3000,n/a,0.02
-  10,-0.5,0
-  """
-
 test "a short is interpolated, and each file's unusable lines are listed" with scenarios {
-  with_short(rough_short, () => {
-    outcome = run_command("- {coin} -m Rb-C --short short.csv --max-hz 500000", input: rising_leads)
+  with_tool(() => {
+    outcome = run_command("rising_leads.csv {coin} -m Rb-C --short rough_short.csv --max-hz 500000")
     expect outcome.exit_code == 0
     expect outcome.stdout == """
       Conductivity: 0.4165 mS/cm
@@ -612,8 +526,8 @@ test "a short is interpolated, and each file's unusable lines are listed" with s
 }
 
 test "leads that are known better give a small cell its conductivity" with scenarios {
-  with_short(coin_short, () => {
-    outcome = run_command("- {coin} -m Rb-C --short short.csv --lead-error 5", input: half_ohm)
+  with_tool(() => {
+    outcome = run_command("half_ohm.csv {coin} -m Rb-C --short coin_short.csv --lead-error 5")
     expect outcome.exit_code == 0
     expect outcome.stdout == """
       Conductivity: 2.501 mS/cm
@@ -649,12 +563,9 @@ test "leads that are known better give a small cell its conductivity" with scena
   })
 }
 
-const three_points =
-  "frequency_hz,real_ohm,imag_ohm\n100000,2.3,0.61\n10000,2.3,-0.1\n1000,2.3,-1.59\n"
-
 test "the leads and the short are reported even if nothing is fitted" with scenarios {
-  with_short(coin_short, () => {
-    outcome = run_command("- {coin} -m Rb-C --short short.csv", input: three_points)
+  with_tool(() => {
+    outcome = run_command("three_points.csv {coin} -m Rb-C --short coin_short.csv")
     expect outcome.exit_code == 1
     expect outcome.stdout == """
       Conductivity withheld: these models need at least 4 different usable frequencies.
@@ -715,7 +626,7 @@ test "each line of a short is counted as used, or listed with its own reason" (l
 }
 
 test "a short that can't be read or used is refused" with scenarios {
-  with_short(coin_short, () => {
+  with_tool(() => {
     expect run_command("rough.csv {cell} -m Rb --short x")
       == refusal("--short: \"x\": no such file or folder")
     expect run_command("rough.csv {cell} -m Rb --short -", input: "")
@@ -724,63 +635,44 @@ test "a short that can't be read or used is refused" with scenarios {
       == refusal("--short: the header needs one column named frequency_hz")
 
     (options, message) = each(
-      ("--short short.csv --lead-ohms 0.3", "give either --short or --lead-ohms, and not both"),
+      (
+        "--short coin_short.csv --lead-ohms 0.3",
+        "give either --short or --lead-ohms, and not both",
+      ),
       ("--short -", "the sweep and the short can't both be standard input"),
     )
 
-    outcome = run_command("- {coin} -m Rb-C -m Rb-CPE {options}", input: coin_cell.utf8_lossy())
+    outcome = run_command("- {coin} -m Rb-C -m Rb-CPE {options}", input: text_of("coin_cell.csv"))
     expect outcome.exit_code == 2 and outcome.stdout == "" and outcome.stderr.contains(message)
   })
 }
 
 test "a row has the conductivity, the model, its Rb and its misfit" with scenarios {
-  with_short(coin_short, () => {
-    options = "{coin} -m Rb-C -m Rb-CPE --short short.csv --row '25 C'"
-    expect run_command("- {options}", input: coin_cell)
+  with_tool(() => {
+    options = "{coin} -m Rb-C -m Rb-CPE --short coin_short.csv --row '25 C'"
+    expect run_command("coin_cell.csv {options}")
       == CommandResult { stdout: "25 C,0.6249,Rb-CPE,2.000,0.17,\n" }
   })
 }
 
-const one_arc = """
-  frequency_hz,real_ohm,imag_ohm
-  1000000,20.001,-0.14521
-  300000,19.988,-0.51993
-  100000,20.045,-1.579
-  30000,20.236,-5.3262
-  10000,21.673,-15.767
-  3000,36.607,-47.17
-  1000,99.479,-74.79
-  300,159.02,-38.724
-  100,168.9,-14.418
-  """
-
 test "a row quotes a label or a model that has a comma or a quote" with scenarios {
   with_tool(() => {
     options = "{cell} -m Rb-C -m 'Rb-p(R1,C1)' --row '1 M, \"dry\"'"
-    expect run_command("- {options}", input: one_arc)
+    expect run_command("one_arc.csv {options}")
       == CommandResult { stdout: "\"1 M, \"\"dry\"\"\",12.49,\"Rb-p(R1,C1)\",20.01,0.18,\n" }
   })
 }
 
-const poor_conductor = """
-  frequency_hz,real_ohm,imag_ohm
-  3000,2.2031e+05,-5766.2
-  1000,2.1978e+05,-15793
-  300,2.1965e+05,-53076
-  100,2.2007e+05,-1.5949e+05
-  30,2.1887e+05,-5.3035e+05
-  """
-
 test "a row's label may be empty, and its numbers are written as in the report" with scenarios {
   with_tool(() => {
-    expect run_command("- --gap-cm 0.1 --area-cm2 2 -m Rb-C --row ''", input: poor_conductor)
+    expect run_command("poor_conductor.csv --gap-cm 0.1 --area-cm2 2 -m Rb-C --row ''")
       == CommandResult { stdout: ",2.274e-4,Rb-C,219900,0.17,\n" }
   })
 }
 
 test "a row has the reason in place of a withheld conductivity" with scenarios {
   with_tool(() => {
-    expect run_command("- {coin} -m Rb-C --lead-ohms 0.3 --row '-20 C'", input: half_ohm)
+    expect run_command("half_ohm.csv {coin} -m Rb-C --lead-ohms 0.3 --row '-20 C'")
       == CommandResult {
         exit_code: 1,
         stdout: "-20 C,,Rb-C,0.4999,0.15,"
@@ -789,22 +681,9 @@ test "a row has the reason in place of a withheld conductivity" with scenarios {
   })
 }
 
-const rough_electrodes = """
-  frequency_hz,real_ohm,imag_ohm
-  1000000,49.968,-0.25944
-  300000,50.198,-0.62643
-  100000,50.344,-1.2635
-  30000,51.015,-2.8482
-  10000,52.348,-6.9364
-  3000,55.906,-18.094
-  1000,64.053,-43.497
-  300,86.773,-114.08
-  100,139.53,-274.53
-  """
-
 test "a row has the closest model if none is adequate" with scenarios {
   with_tool(() => {
-    expect run_command("- {cell} -m Rb-C --row 'cell 7'", input: rough_electrodes)
+    expect run_command("rough_electrodes.csv {cell} -m Rb-C --row 'cell 7'")
       == CommandResult { exit_code: 1, stdout: "cell 7,,Rb-C,53.36,16.23,no model is adequate\n" }
   })
 }
@@ -846,7 +725,7 @@ test "any label reads back" (label: Text) with scenarios {
 }
 
 test "with any other option, the row says what the report does" with scenarios {
-  with_short(coin_short, () => {
+  with_tool(() => {
     option = each(
       "",
       "--tolerance 0.01",
@@ -855,12 +734,12 @@ test "with any other option, the row says what the report does" with scenarios {
       "--max-hz 300",
       "--skip-line 4",
       "--lead-ohms 0.3",
-      "--short short.csv --lead-error 50",
+      "--short coin_short.csv --lead-error 50",
     )
 
-    command = "- {coin} -m Rb-C -m 'Rb - CPE' {option}"
-    whole = run_command(command, input: coin_cell)
-    brief = run_command("{command} --row a", input: coin_cell)
+    command = "coin_cell.csv {coin} -m Rb-C -m 'Rb - CPE' {option}"
+    whole = run_command(command)
+    brief = run_command("{command} --row a")
     [[_, conductivity, model, bulk_ohms, misfit, reason]] =
       csv.rows(brief.stdout, ',') else panic("it isn't one row of six cells")
     expect brief.exit_code == whole.exit_code
@@ -884,9 +763,9 @@ test "with any other option, the row says what the report does" with scenarios {
 }
 
 test "the lines that are left out of a row are listed on standard error" with scenarios {
-  with_short(rough_short, () => {
-    command = "- {coin} -m Rb-C --short short.csv --max-hz 500000 --row '25 C'"
-    outcome = run_command(command, input: rising_leads)
+  with_tool(() => {
+    command = "rising_leads.csv {coin} -m Rb-C --short rough_short.csv --max-hz 500000 --row '25 C'"
+    outcome = run_command(command)
     expect outcome.exit_code == 0 and outcome.stdout == "25 C,0.4165,Rb-C,3.001,0.10,\n"
     expect outcome.stderr == """
       Frequencies for "25 C": 7 used, 2 left out
@@ -903,195 +782,63 @@ test "the lines that are left out of a row are listed on standard error" with sc
 }
 
 test "a row's left-out lines are the report's, whether or not anything is fitted" with scenarios {
-  with_short(rough_short, () => {
-    (command, input) = each(
-      ("rough.csv {cell} -m Rb-C", ""),
-      ("rough.csv {cell} -m Rb-C --min-hz 1e5", ""),
-      ("- {coin} -m Rb-C --short short.csv", three_points),
+  with_tool(() => {
+    command = each(
+      "rough.csv {cell} -m Rb-C",
+      "rough.csv {cell} -m Rb-C --min-hz 1e5",
+      "three_points.csv {coin} -m Rb-C --short rough_short.csv",
     )
 
-    whole = run_command(command, input: input)
+    whole = run_command(command)
     left_out = whole.stdout.cut_text("\nFrequencies: ").1 else panic("it's missing")
-    listed = numbered_rows(run_command("{command} --row a", input: input).stderr)
+    listed = numbered_rows(run_command("{command} --row a").stderr)
     expect whole.stderr == "" and not listed.is_empty()
     expect listed == numbered_rows(left_out.cut('\n').1 else "")
   })
 }
-
-const numbered_points = """
-  point,frequency_hz,real_ohm,imag_ohm
-  #1,10000,8,-15.915
-  2,7940,10,-20.045
-  3,6310,10,-25.223
-  4,5010,10,-31.767
-  5,3980,10,-39.989
-  6,3160,10,-50.365
-  7,2510,10,-63.408
-  8,2000,10,-79.577
-  9,1580,10,-100.73
-  10,1260,10,-126.31
-  11,1000,10,-159.15
-  12,794,10,-200.45
-  13,631,10,-252.23
-  14,501,10,-317.67
-  15,398,10,-399.89
-  16,316,10,-503.65
-  17,251,10,-634.08
-  18,200,10,-795.77
-  19,158,10,-1007.3
-  20,126,10,-1263.1
-  21,100,10,-1591.5
-  22,79.4,10,-2004.5
-  23,63.1,10,-2522.3
-  24,50.1,10,-3176.7
-  25,39.8,10,-3998.9
-  26,31.6,10,-5036.5
-  27,25.1,10,-6340.8
-  28,20,10,-7957.7
-  29,15.8,10,-10073
-  30,12.6,10,-12631
-  31,10,10,-15915
-  """
 
 const unit_cell = "--gap-cm 1 --area-cm2 1"
 
 test "a reading that's commented out isn't used, though its first column is ignored"
     with scenarios {
   with_tool(() => {
-    outcome = run_command("- {unit_cell} -m Rb-C --row g", input: numbered_points)
+    outcome = run_command("numbered_points.csv {unit_cell} -m Rb-C --row g")
     expect outcome.exit_code == 0 and outcome.stdout == "g,100.0,Rb-C,10.00,0.00,\n"
     expect numbered_rows(outcome.stderr) == ["2 ? commented out"]
   })
 }
 
 test "a reading of the short that's commented out is listed, and isn't used" with scenarios {
-  with_short("point,frequency_hz,real_ohm,imag_ohm\n1,1e6,0.3,0\n#2,10,9,0\n", () => {
-    lines = run_command("- {coin} -m Rb-CPE --short short.csv", input: coin_cell).stdout.lines()
+  with_tool(() => {
+    scenarios.write_file(
+      "short.csv",
+      "point,frequency_hz,real_ohm,imag_ohm\n1,1e6,0.3,0\n#2,10,9,0\n",
+    )
+    lines = run_command("coin_cell.csv {coin} -m Rb-CPE --short short.csv").stdout.lines()
     expect lines[2] == "Leads: 0.3000 ohm, give or take 0.03000"
     expect lines.last() == "     3   ?  commented out"
   })
 }
 
-const two_cells = """
-  frequency_hz,real_ohm,imag_ohm
-  1000,69.85,-188.46
-  794,76.737,-231.95
-  631,85.177,-285.23
-  501,95.602,-351.05
-  398,108.4,-431.85
-  316,124.18,-531.51
-  251,143.57,-653.92
-  200,167.06,-802.23
-  158,197.09,-991.83
-  126,232.58,-1215.9
-  100,277.1,-1497
-  79.4,331.81,-1842.4
-  63.1,398.85,-2265.7
-  50.1,481.66,-2788.5
-  39.8,583.31,-3430.3
-  31.6,708.69,-4221.9
-  25.1,862.69,-5194.2
-  20,1049.3,-6372.4
-  15.8,1287.8,-7878.4
-  12.6,1569.7,-9658.2
-  10,1923.4,-11891
-  7.94,2357.9,-14635
-  6.31,2890.5,-17997
-  5.01,3548.2,-22150
-  3.98,4355.6,-27248
-  3.16,5351.6,-33536
-  2.51,6574.8,-41259
-  2,8057,-50618
-  1.58,9951.7,-62580
-  1.26,12191,-76718
-  1,15000,-94456
-  0.794,18452,-1.1625e+05
-  0.631,22682,-1.4296e+05
-  0.501,27907,-1.7594e+05
-  0.398,34320,-2.1644e+05
-  0.316,42231,-2.6638e+05
-  0.251,51948,-3.2773e+05
-  0.2,63722,-4.0207e+05
-  0.158,78772,-4.9709e+05
-  0.126,96558,-6.0939e+05
-  0.1,1.1887e+05,-7.5029e+05
-  frequency_hz,real_ohm,imag_ohm
-  1000,89.85,-188.46
-  794,96.737,-231.95
-  631,105.18,-285.23
-  501,115.6,-351.05
-  398,128.4,-431.85
-  316,144.18,-531.51
-  251,163.57,-653.92
-  200,187.06,-802.23
-  158,217.09,-991.83
-  126,252.58,-1215.9
-  100,297.1,-1497
-  79.4,351.81,-1842.4
-  63.1,418.85,-2265.7
-  50.1,501.66,-2788.5
-  39.8,603.31,-3430.3
-  31.6,728.69,-4221.9
-  25.1,882.69,-5194.2
-  20,1069.3,-6372.4
-  15.8,1307.8,-7878.4
-  12.6,1589.7,-9658.2
-  10,1943.4,-11891
-  7.94,2377.9,-14635
-  6.31,2910.5,-17997
-  5.01,3568.2,-22150
-  3.98,4375.6,-27248
-  3.16,5371.6,-33536
-  2.51,6594.8,-41259
-  2,8077,-50618
-  1.58,9971.7,-62580
-  1.26,12211,-76718
-  1,15020,-94456
-  0.794,18472,-1.1625e+05
-  0.631,22702,-1.4296e+05
-  0.501,27927,-1.7594e+05
-  0.398,34340,-2.1644e+05
-  0.316,42251,-2.6638e+05
-  0.251,51968,-3.2773e+05
-  0.2,63742,-4.0207e+05
-  0.158,78792,-4.9709e+05
-  0.126,96578,-6.0939e+05
-  0.1,1.1889e+05,-7.5029e+05
-  """
-
 test "two sweeps in one file get no conductivity, though each has one alone" with scenarios {
   with_tool(() => {
     command = "- {unit_cell} -m Rb-CPE --row f"
-    lines = two_cells.lines()
+    lines = text_of("two_cells.csv").lines()
     expect run_command(command, input: lines[..42].join("\n")).stdout.starts_with("f,25.00,")
     expect run_command(command, input: lines[42..].join("\n")).stdout.starts_with("f,16.67,")
 
-    outcome = run_command(command, input: two_cells)
+    outcome = run_command(command, input: text_of("two_cells.csv"))
     expect outcome.stdout
       == "f,,,,,\"line 43 is a second header, so give each sweep its own file\"\n"
     expect outcome.exit_code == 1 and numbered_rows(outcome.stderr) == ["43 ? a second header"]
   })
 }
 
-const measured_twice = """
-  frequency_hz,real_ohm,imag_ohm
-  100000,10,-1.5915
-  10000,10,-15.915
-  1000,10,-159.15
-  100,10,-1591.5
-  # again, with frequency_hz rising
-  Frequency_Hz,Real_Ohm,Imag_Ohm
-  100,10,-1591.5
-  1000,10,-159.15
-  10000,10,-15.915
-  100000,10,-1.5915
-  """
-
 test "a second header withholds it even if the sweeps agree, or the line is skipped"
     with scenarios {
   with_tool(() => {
     skip = each("", "--skip-line 7")
-    outcome = run_command("- {unit_cell} -m Rb-C {skip}", input: measured_twice)
+    outcome = run_command("measured_twice.csv {unit_cell} -m Rb-C {skip}")
     expect outcome.exit_code == 1
     expect outcome.stdout == """
       Conductivity withheld: line 7 is a second header, so give each sweep its own file.
@@ -1126,30 +873,18 @@ test "the first of several headers is named, before any other reason" with scena
 }
 
 test "a second header in the short is only listed" with scenarios {
-  with_short(concat([coin_short, coin_short]), () => {
-    outcome = run_command("- {coin} -m Rb-CPE --short short.csv", input: coin_cell)
+  with_tool(() => {
+    scenarios.write_file("short.csv", text_of("coin_short.csv").repeat(2))
+    outcome = run_command("coin_cell.csv {coin} -m Rb-CPE --short short.csv")
     expect outcome.exit_code == 0 and outcome.stdout.starts_with("Conductivity: 0.6249 mS/cm\n")
     expect outcome.stdout.lines().last() == "     5   ?  a second header"
   })
 }
 
-const slightly_inductive = """
-  frequency_hz,real_ohm,imag_ohm
-  1000000,27.24,-31.369
-  300000,49.881,-51.855
-  100000,68.777,-119.76
-  30000,188.58,-324
-  10000,599.02,-474.98
-  3000,966.8,-253.73
-  1000,1036.4,-94.848
-  300,1047.7,-29.933
-  100,1049.4,-10.339
-  """
-
 // With 1 microhenry, the model fits this exactly at 50 ohms.
 test "inductance that spoils the true fit doesn't leave the other arc as Rb" with scenarios {
   with_tool(() => {
-    expect run_command("- {unit_cell} -m 'p(Rb,C1)-p(R1,CPE)' --row a", input: slightly_inductive)
+    expect run_command("slightly_inductive.csv {unit_cell} -m 'p(Rb,C1)-p(R1,CPE)' --row a")
       == CommandResult {
         exit_code: 1,
         stdout: "a,,\"p(Rb,C1)-p(R1,CPE)\",976.9,1.85,\"the sweep doesn't determine Rb, "
@@ -1158,82 +893,37 @@ test "inductance that spoils the true fit doesn't leave the other arc as Rb" wit
   })
 }
 
-const understated_leads = """
-  frequency_hz,real_ohm,imag_ohm
-  1000000,2.2369,0.7066
-  300000,2.7402,-1.2765
-  100000,4.8429,-2.6068
-  30000,6.8842,-2.0287
-  10000,7.5532,-2.5926
-  3000,10.106,-5.7412
-  1000,16.912,-6.861
-  300,21.32,-3.1652
-  100,22.037,-1.1532
-  """
-
 // The cell has an Rb of 5 ohms, and its leads have 2.18.
 test "leads that are off by less than the doubt don't leave the other arc as Rb" with scenarios {
   with_tool(() => {
-    command = "- {unit_cell} -m 'p(Rb,C1)-p(R1,CPE)'"
-    expect run_command("{command} --lead-ohms 2.18 --row c", input: understated_leads)
+    command = "understated_leads.csv {unit_cell} -m 'p(Rb,C1)-p(R1,CPE)'"
+    expect run_command("{command} --lead-ohms 2.18 --row c")
       == CommandResult { stdout: "c,200.0,\"p(Rb,C1)-p(R1,CPE)\",5.000,0.00,\n" }
-    expect run_command("{command} --lead-ohms 2 --row b", input: understated_leads)
-      == CommandResult {
-        exit_code: 1,
-        stdout: "b,,\"p(Rb,C1)-p(R1,CPE)\",14.51,1.73,"
-          + "\"the leads may be off by 0.2000 ohm, which is too much for an Rb of 14.51 ohm\"\n",
-      }
+    expect run_command("{command} --lead-ohms 2 --row b") == CommandResult {
+      exit_code: 1,
+      stdout: "b,,\"p(Rb,C1)-p(R1,CPE)\",14.51,1.73,"
+        + "\"the leads may be off by 0.2000 ohm, which is too much for an Rb of 14.51 ohm\"\n",
+    }
   })
 }
-
-const open_diffusion = """
-  frequency_hz,real_ohm,imag_ohm
-  1000000,3.9651,-7.832
-  300000,9.2368,-18.235
-  100000,20.043,-39.404
-  30000,47.162,-91.392
-  10000,104.12,-195.35
-  3000,252.22,-439.34
-  1000,570.2,-882.17
-  300,1362.7,-1749.3
-  100,2870.4,-2900.7
-  30,5317.7,-4291.5
-  10,8740.3,-7034.8
-  """
 
 test "a fit that mistakes diffusion for Rb is only a rival to the true one" with scenarios {
   set_time_limit(120s)
   with_tool(() => {
     model = "p(Rb,C1)-p(R1-Ws,CPE)"
-    expect run_command("- {unit_cell} -m '{model}' --row d", input: open_diffusion)
-      == CommandResult {
-        exit_code: 1,
-        stdout: "d,,\"{model}\",999.8,0.00,\"the sweep doesn't determine Rb, "
-          + "as {model} fits about as well with 15760 ohm as with 999.8\"\n",
-      }
+    expect run_command("open_diffusion.csv {unit_cell} -m '{model}' --row d") == CommandResult {
+      exit_code: 1,
+      stdout: "d,,\"{model}\",999.8,0.00,\"the sweep doesn't determine Rb, "
+        + "as {model} fits about as well with 15760 ohm as with 999.8\"\n",
+    }
   })
 }
-
-const determined_diffusion = """
-  frequency_hz,real_ohm,imag_ohm
-  1000000,0.85272,-1.8686
-  300000,2.0446,-4.4935
-  100000,4.567,-10.01
-  30000,11.158,-24.006
-  10000,25.7,-52.766
-  3000,65.609,-121.22
-  1000,153.44,-244.87
-  300,371.97,-491.95
-  100,833,-816.18
-  30,1607.9,-1065.9
-  10,2589.8,-1098.8
-  """
 
 test "a cell with finite diffusion gets its own conductivity" with scenarios {
   set_time_limit(120s)
   with_tool(() => {
     model = "p(Rb,C1)-p(R1-Ws,CPE)"
-    expect run_command("- {unit_cell} -m '{model}' --row e", input: determined_diffusion)
+    expect run_command("determined_diffusion.csv {unit_cell} -m '{model}' --row e")
       == CommandResult { stdout: "e,1.479,\"{model}\",676.0,0.00,\n" }
   })
 }
