@@ -26,13 +26,13 @@ pub fn with_tool(scene: fn()) {
 pub fn text_of(file: Str) -> Text { scenarios.read_file(file) else panic("there's no {file}") }
 
 // Returns the exit code and the first line of the report.
-fn headline(points: [Point], options: Str) -> (Int, Text) {
+pub fn headline(points: [Point], options: Str) -> (Int, Text) {
   outcome = run_command("- {cell} {options}", input: cells.as_csv(points))
   (outcome.exit_code, outcome.stdout.cut('\n').0)
 }
 
 // Measures the readings at 1 Hz, 2 Hz and so on.
-fn at_each_hertz(readings: [Complex]) -> List<Point> {
+pub fn at_each_hertz(readings: [Complex]) -> List<Point> {
   List.filled_by(readings.size, i => Point { line: i + 2, hz: F64(i + 1), ohms: readings[i] })
 }
 
@@ -82,91 +82,13 @@ test "the sample gives the results that README.md shows" with scenarios {
   })
 }
 
-test "every line is listed, even when there are too few to fit" with scenarios {
-  with_tool(() => {
-    outcome = run_command("rough.csv {cell} -m Rb -m Rb-CPE --min-hz 5 --skip-line 3")
-    expect outcome.exit_code == 1
-    expect outcome.stdout == """
-      Conductivity withheld: these models need at least 4 different usable frequencies.
-
-      Usable frequencies:
-        line    Hz
-           4  1000
-           6    30
-           7    10
-
-      Frequencies: 3 used, 4 left out
-        line       Hz  reason
-           2  1000000  inductive, which no resistive or capacitive element is
-           3    10000  named by --skip-line
-           5      100  a value is missing or isn't a number
-           8        1  below --min-hz
-
-      """
-  })
-}
-
-// Each kind of line, as it follows its frequency, and the words that the report gives it.
-table Line    | rest: Str    | reason: Str {
-  plain       | ",50,0"      | ""
-  capacitive  | ", 50 ,-0.5" | ""
-  short       | ",50"        | "its cells don't match the header's"
-  stray_quote | ",\"50,0"    | "its cells don't match the header's"
-  overload    | ",50,OVLD"   | "a value is missing or isn't a number"
-  zero        | ",0,0"       | "the impedance is zero or out of range"
-  inductive   | ",50,9"      | "inductive, which no resistive or capacitive element is"
-  negative    | ",-50,-9"    | "a negative real part, which no passive cell has"
-}
-
-// There are few frequencies, so that lines often share one.
-type Hertz = Int where 1 <= it <= 6
-type Lines = List<(Hertz, Line)?> where it.size <= 20
-
 // Returns the rows that start with a line's number, in order of that, and without their padding.
-fn numbered_rows(report: Str) -> List<Text> {
+pub fn numbered_rows(report: Str) -> List<Text> {
   report.lines()
     .map(row => row.words().list())
     .filter(words => words.first()?.to_int() is not none)
     .sorted_by(words => words[0].to_int() else panic("it starts with a number"))
     .map(words => words.filter(word => not word.ends_with("%")).join(" "))
-}
-
-test "the report has each measured line once, with its own frequency and reason" (lines: Lines)
-    with scenarios {
-  // Readings may be pasted under a header from another system.
-  (comment_end, line_end) = (each("\n", "\r\n", "\r"), each("\n", "\r\n", "\r"))
-  var input = "# cell 7{comment_end}frequency_hz,real_ohm,imag_ohm", expected = List<Text>()
-  for i, line in lines {
-    input.add(line_end)
-    (hz, kind) = line else continue
-    input.add("{hz}{kind.rest}")
-    shown_hz = if kind is :short | :stray_quote { "?" } else { "{hz}" }
-    expected.push("{i + 3} {shown_hz} {kind.reason}".trim())
-  }
-
-  with_tool(() => {
-    outcome = run_command("- {cell} -m Rb", input: input)
-    expect numbered_rows(outcome.stdout) == expected
-
-    usable = lines.filter_map(line => line).filter(((_, kind)) => kind.reason == "")
-    unphysical = lines.count(line => line is some((_, :inductive | :negative)))
-    is_fit = Set.of(usable.map(((hz, _)) => hz)).size >= 2 and unphysical <= usable.size
-    expect outcome.stdout.contains("Leftover errors") == is_fit
-
-    // A few readings that the model is 1% away from may leave Rb open, as in the next test.
-    is_open = usable.any(((_, kind)) => kind is :capacitive)
-      and outcome.stdout.starts_with("Conductivity withheld: the sweep doesn't determine Rb")
-    expect outcome.exit_code == if is_fit and not is_open { 0 } else { 1 }
-    expect outcome.stdout.contains("mS/cm") == (outcome.exit_code == 0)
-  })
-}
-
-test "readings that end in a carriage return alone are each used" with scenarios {
-  with_tool(() => {
-    input = "frequency_hz,real_ohm,imag_ohm\n4,50,0\n3,50,0\n2,50,0\r1,50,0\r"
-    expect numbered_rows(run_command("- {cell} -m Rb", input: input).stdout)
-      == ["2 4", "3 3", "4 2", "5 1"]
-  })
 }
 
 test "two readings that are both 1% from the model don't pin down Rb" with scenarios {
@@ -597,34 +519,6 @@ test "the sweep's window and skipped lines don't apply to the short, which may b
   })
 }
 
-test "each line of a short is counted as used, or listed with its own reason" (lines: Lines)
-    with scenarios {
-  var short = "frequency_hz,real_ohm,imag_ohm\n", used = 0, expected = List<Text>()
-  for i, line in lines {
-    short.add("\n")
-    (hz, kind) = line else continue
-    short.add("{hz}{kind.rest}")
-    shown_hz = if kind is :short | :stray_quote { "?" } else { "{hz}" }
-    if kind is :plain | :capacitive | :inductive {
-      used += 1
-    } else {
-      expected.push("{i + 3} {shown_hz} {kind.reason}")
-    }
-  }
-
-  with_tool(() => {
-    outcome = run_command("rough.csv {cell} -m Rb --short -", input: short)
-    if used == 0 {
-      expect outcome == refusal("--short: the sweep has no usable line")
-    } else {
-      paragraph = outcome.stdout.cut_text("\n\nShort's frequencies: ").1 else panic("it's missing")
-      (counts, rows) = paragraph.cut('\n')
-      expect counts == "{used} used, {expected.size} left out"
-      expect numbered_rows(rows else "") == expected
-    }
-  })
-}
-
 test "a short that can't be read or used is refused" with scenarios {
   with_tool(() => {
     expect run_command("rough.csv {cell} -m Rb --short x")
@@ -797,28 +691,7 @@ test "a row's left-out lines are the report's, whether or not anything is fitted
   })
 }
 
-const unit_cell = "--gap-cm 1 --area-cm2 1"
-
-test "a reading that's commented out isn't used, though its first column is ignored"
-    with scenarios {
-  with_tool(() => {
-    outcome = run_command("numbered_points.csv {unit_cell} -m Rb-C --row g")
-    expect outcome.exit_code == 0 and outcome.stdout == "g,100.0,Rb-C,10.00,0.00,\n"
-    expect numbered_rows(outcome.stderr) == ["2 ? commented out"]
-  })
-}
-
-test "a reading of the short that's commented out is listed, and isn't used" with scenarios {
-  with_tool(() => {
-    scenarios.write_file(
-      "short.csv",
-      "point,frequency_hz,real_ohm,imag_ohm\n1,1e6,0.3,0\n#2,10,9,0\n",
-    )
-    lines = run_command("coin_cell.csv {coin} -m Rb-CPE --short short.csv").stdout.lines()
-    expect lines[2] == "Leads: 0.3000 ohm, give or take 0.03000"
-    expect lines.last() == "     3   ?  commented out"
-  })
-}
+pub const unit_cell = "--gap-cm 1 --area-cm2 1"
 
 test "two sweeps in one file get no conductivity, though each has one alone" with scenarios {
   with_tool(() => {
@@ -869,15 +742,6 @@ test "the first of several headers is named, before any other reason" with scena
     readings = each("1,50,0\n2,50,0\n", "1,50,9\n2,-50,0\n", "\n# none\n")
     expect run_command("- {cell} -m Rb", input: header + readings + header + header).stdout
       .starts_with("Conductivity withheld: line 4 is a second header")
-  })
-}
-
-test "a second header in the short is only listed" with scenarios {
-  with_tool(() => {
-    scenarios.write_file("short.csv", text_of("coin_short.csv").repeat(2))
-    outcome = run_command("coin_cell.csv {coin} -m Rb-CPE --short short.csv")
-    expect outcome.exit_code == 0 and outcome.stdout.starts_with("Conductivity: 0.6249 mS/cm\n")
-    expect outcome.stdout.lines().last() == "     5   ?  a second header"
   })
 }
 

@@ -1,6 +1,6 @@
 // Which lines of the sweep and of the short are used, and how the others are listed.
 import server/scenarios { run_command }
-import ../main { cell, coin, text_of, with_tool }
+import ../main { cell, coin, numbered_rows, refusal, text_of, unit_cell, with_tool }
 
 test "an untidy export is read, and a damaged line that's skipped is listed as damaged"
     with scenarios {
@@ -44,6 +44,68 @@ test "an untidy export is read, and a damaged line that's skipped is listed as d
   })
 }
 
+test "every line is listed, even when there are too few to fit" with scenarios {
+  with_tool(() => {
+    outcome = run_command("rough.csv {cell} -m Rb -m Rb-CPE --min-hz 5 --skip-line 3")
+    expect outcome.exit_code == 1
+    expect outcome.stdout == """
+      Conductivity withheld: these models need at least 4 different usable frequencies.
+
+      Usable frequencies:
+        line    Hz
+           4  1000
+           6    30
+           7    10
+
+      Frequencies: 3 used, 4 left out
+        line       Hz  reason
+           2  1000000  inductive, which no resistive or capacitive element is
+           3    10000  named by --skip-line
+           5      100  a value is missing or isn't a number
+           8        1  below --min-hz
+
+      """
+  })
+}
+
+test "readings that end in a carriage return alone are each used" with scenarios {
+  with_tool(() => {
+    input = "frequency_hz,real_ohm,imag_ohm\n4,50,0\n3,50,0\n2,50,0\r1,50,0\r"
+    expect numbered_rows(run_command("- {cell} -m Rb", input: input).stdout)
+      == ["2 4", "3 3", "4 2", "5 1"]
+  })
+}
+
+test "a reading that's commented out isn't used, though its first column is ignored"
+    with scenarios {
+  with_tool(() => {
+    outcome = run_command("numbered_points.csv {unit_cell} -m Rb-C --row g")
+    expect outcome.exit_code == 0 and outcome.stdout == "g,100.0,Rb-C,10.00,0.00,\n"
+    expect numbered_rows(outcome.stderr) == ["2 ? commented out"]
+  })
+}
+
+test "a reading of the short that's commented out is listed, and isn't used" with scenarios {
+  with_tool(() => {
+    scenarios.write_file(
+      "short.csv",
+      "point,frequency_hz,real_ohm,imag_ohm\n1,1e6,0.3,0\n#2,10,9,0\n",
+    )
+    lines = run_command("coin_cell.csv {coin} -m Rb-CPE --short short.csv").stdout.lines()
+    expect lines[2] == "Leads: 0.3000 ohm, give or take 0.03000"
+    expect lines.last() == "     3   ?  commented out"
+  })
+}
+
+test "a second header in the short is only listed" with scenarios {
+  with_tool(() => {
+    scenarios.write_file("short.csv", text_of("coin_short.csv").repeat(2))
+    outcome = run_command("coin_cell.csv {coin} -m Rb-CPE --short short.csv")
+    expect outcome.exit_code == 0 and outcome.stdout.starts_with("Conductivity: 0.6249 mS/cm\n")
+    expect outcome.stdout.lines().last() == "     5   ?  a second header"
+  })
+}
+
 test "a short's comment and second header are listed after a whole report" with scenarios {
   with_tool(() => {
     command = "second_coin_cell.csv {coin} -m Rb-CPE --short -"
@@ -84,5 +146,79 @@ test "a short's comment and second header are listed after a whole report" with 
            5   ?  a second header
 
       """
+  })
+}
+
+// Each kind of line, as it follows its frequency, and the words that the report gives it.
+table Line    | rest: Str    | reason: Str {
+  plain       | ",50,0"      | ""
+  capacitive  | ", 50 ,-0.5" | ""
+  short       | ",50"        | "its cells don't match the header's"
+  stray_quote | ",\"50,0"    | "its cells don't match the header's"
+  overload    | ",50,OVLD"   | "a value is missing or isn't a number"
+  zero        | ",0,0"       | "the impedance is zero or out of range"
+  inductive   | ",50,9"      | "inductive, which no resistive or capacitive element is"
+  negative    | ",-50,-9"    | "a negative real part, which no passive cell has"
+}
+
+// There are few frequencies, so that lines often share one.
+type Hertz = Int where 1 <= it <= 6
+type Lines = List<(Hertz, Line)?> where it.size <= 20
+
+test "the report has each measured line once, with its own frequency and reason" (lines: Lines)
+    with scenarios {
+  // Readings may be pasted under a header from another system.
+  (comment_end, line_end) = (each("\n", "\r\n", "\r"), each("\n", "\r\n", "\r"))
+  var input = "# cell 7{comment_end}frequency_hz,real_ohm,imag_ohm", expected = List<Text>()
+  for i, line in lines {
+    input.add(line_end)
+    (hz, kind) = line else continue
+    input.add("{hz}{kind.rest}")
+    shown_hz = if kind is :short | :stray_quote { "?" } else { "{hz}" }
+    expected.push("{i + 3} {shown_hz} {kind.reason}".trim())
+  }
+
+  with_tool(() => {
+    outcome = run_command("- {cell} -m Rb", input: input)
+    expect numbered_rows(outcome.stdout) == expected
+
+    usable = lines.filter_map(line => line).filter(((_, kind)) => kind.reason == "")
+    unphysical = lines.count(line => line is some((_, :inductive | :negative)))
+    is_fit = Set.of(usable.map(((hz, _)) => hz)).size >= 2 and unphysical <= usable.size
+    expect outcome.stdout.contains("Leftover errors") == is_fit
+
+    // A few readings that the model is 1% away from may leave Rb open, as in the next test.
+    is_open = usable.any(((_, kind)) => kind is :capacitive)
+      and outcome.stdout.starts_with("Conductivity withheld: the sweep doesn't determine Rb")
+    expect outcome.exit_code == if is_fit and not is_open { 0 } else { 1 }
+    expect outcome.stdout.contains("mS/cm") == (outcome.exit_code == 0)
+  })
+}
+
+test "each line of a short is counted as used, or listed with its own reason" (lines: Lines)
+    with scenarios {
+  var short = "frequency_hz,real_ohm,imag_ohm\n", used = 0, expected = List<Text>()
+  for i, line in lines {
+    short.add("\n")
+    (hz, kind) = line else continue
+    short.add("{hz}{kind.rest}")
+    shown_hz = if kind is :short | :stray_quote { "?" } else { "{hz}" }
+    if kind is :plain | :capacitive | :inductive {
+      used += 1
+    } else {
+      expected.push("{i + 3} {shown_hz} {kind.reason}")
+    }
+  }
+
+  with_tool(() => {
+    outcome = run_command("rough.csv {cell} -m Rb --short -", input: short)
+    if used == 0 {
+      expect outcome == refusal("--short: the sweep has no usable line")
+    } else {
+      paragraph = outcome.stdout.cut_text("\n\nShort's frequencies: ").1 else panic("it's missing")
+      (counts, rows) = paragraph.cut('\n')
+      expect counts == "{used} used, {expected.size} left out"
+      expect numbered_rows(rows else "") == expected
+    }
   })
 }
