@@ -187,7 +187,7 @@ test "the report has each measured line once, with its own frequency and reason"
     is_fit = Set.of(usable.map(((hz, _)) => hz)).size >= 2 and unphysical <= usable.size
     expect outcome.stdout.contains("Leftover errors") == is_fit
 
-    // A few readings that the model is 1% away from may leave Rb open, as in the next test.
+    // A few readings that the model is 1% away from may leave Rb open, as rivals.tests shows.
     is_open = usable.any(((_, kind)) => kind is :capacitive)
       and outcome.stdout.starts_with("Conductivity withheld: the sweep doesn't determine Rb")
     expect outcome.exit_code == if is_fit and not is_open { 0 } else { 1 }

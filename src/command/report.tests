@@ -2,6 +2,49 @@
 import server/scenarios { run_command }
 import ../main { cell, with_tool }
 
+// The sweep is of 50 ohms in series with 10 microfarads, rounded, and with a few bad lines.
+test "a whole report" with scenarios {
+  with_tool(() => {
+    expect run_command("rough.csv {cell} -m Rb -m Rb-CPE -m Rb-C --min-hz 5").stdout == """
+      Conductivity: 4.999 mS/cm
+
+      Models, which are adequate up to a misfit of 2.00%:
+        model   parameters  misfit  adequate  Rb (ohm)
+        Rb               1  72.19%  no           50.01
+        Rb-CPE           3   0.29%  yes          50.01
+        Rb-C             2   0.29%  yes          50.01
+
+      Simplest adequate model: Rb-C
+        Rb     50.01  ohm
+        C   1.000e-5  F
+
+      Leftover errors (measured - fitted) / |Z|, at worst 0.43% on line 4:
+        line     Hz    real  imaginary
+           3  10000   0.38%     -0.02%
+           4   1000  -0.40%     -0.16%
+           6     30   0.00%      0.09%
+           7     10   0.00%     -0.04%
+
+      Frequencies: 4 used, 3 left out
+        line       Hz  reason
+           2  1000000  inductive, which no resistive or capacitive element is
+           5      100  a value is missing or isn't a number
+           8        1  below --min-hz
+
+      """
+  })
+}
+
+test "the sample gives the results that README.md shows" with scenarios {
+  with_tool(() => {
+    expect run_command("blocking.csv {cell} -m Rb-C -m Rb-CPE -m 'p(Rb,C)-CPE'").stdout.lines()[0]
+      == "Conductivity: 4.996 mS/cm"
+    expect run_command("blocking.csv {cell} -m Rb-CPE --max-hz 30").stdout.lines()[0]
+      == "Conductivity withheld: the sweep doesn't determine Rb, "
+        + "as Rb-CPE fits about as well with 45.98 ohm as with 48.28."
+  })
+}
+
 test "a report gives each value of finite diffusion, with its unit" with scenarios {
   with_tool(() => {
     outcome = run_command("insertion.csv {cell} -m 'Rb-p(R1,C)-Wo'")
