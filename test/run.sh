@@ -28,8 +28,8 @@ test "$(grep -c '^ *[0-9].*%$' report)" = 5000
 awk 'BEGIN {
   print "frequency_hz,real_ohm,imag_ohm"
   for (i = 0; i < 50000; i++) printf "%g,%g,0.1\n", 99900 / 10 ^ (i / 10000), 3.9 + 0.2 * rand()
-}' > shorted.csv
-fit long.csv --short shorted.csv > report
+}' > short.csv
+fit long.csv --short short.csv > report
 grep -q '^Conductivity: 31.[23]. mS/cm$' report
 grep -q '^Frequencies: 4999 used, 1 left out$' report
 test "$(tail -n 1 report)" = "Short's frequencies: 50000 used, 0 left out"
@@ -42,30 +42,30 @@ grep -q '^long,2[45]\...,"Rb-p(R1,C1)",' row
 test "$(grep -c 'above --max-hz$' left_out)" = 2000
 
 # A pipe gives the same report as a file, and so does a second run.
-sweep 50 > short.csv
-fit short.csv > first
-cat short.csv | fit - > second
+sweep 50 > brief.csv
+fit brief.csv > first
+cat brief.csv | fit - > second
 cmp first second
 
 # The low end alone can't tell the electrolyte from the electrodes.
 code=0
-fit short.csv --max-hz 10 > report || code=$?
+fit brief.csv --max-hz 10 > report || code=$?
 test $code = 1
 grep -q '^Conductivity withheld' report
 if grep -q 'mS/cm' report; then exit 1; fi
 
 # A row has the report's conductivity, and its label byte for byte, even in Latin-1.
 label=$(printf '25 \260C')
-fit short.csv --row "$label" > row
+fit brief.csv --row "$label" > row
 test "$(LC_ALL=C cut -d , -f 1 row)" = "$label"
 test "Conductivity: $(LC_ALL=C cut -d , -f 2 row) mS/cm" = "$(head -n 1 first)"
 
 # A report or a row that couldn't be written isn't a success.
 if [ -w /dev/full ]; then
   code=0
-  fit short.csv > /dev/full 2> error || code=$?
+  fit brief.csv > /dev/full 2> error || code=$?
   test $code = 3
   code=0
-  fit short.csv --row a > /dev/full 2> error || code=$?
+  fit brief.csv --row a > /dev/full 2> error || code=$?
   test $code = 3
 fi

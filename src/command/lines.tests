@@ -87,10 +87,8 @@ test "a reading that's commented out isn't used, though its first column is igno
 
 test "a reading of the short that's commented out is listed, and isn't used" with scenarios {
   with_tool(() => {
-    scenarios.write_file(
-      "short.csv",
-      "point,frequency_hz,real_ohm,imag_ohm\n1,1e6,0.3,0\n#2,10,9,0\n",
-    )
+    short = "point,frequency_hz,real_ohm,imag_ohm\n1,1e6,0.3,0\n#2,10,9,0\n"
+    scenarios.write_file("short.csv", short)
     lines = run_command("coin_cell.csv {coin} -m Rb-CPE --short short.csv").stdout.lines()
     expect lines[2] == "Leads: 0.3000 ohm, give or take 0.03000"
     expect lines.last() == "     3   ?  commented out"
@@ -165,22 +163,36 @@ table Line    | rest: Str    | reason: Str {
 type Hertz = Int where 1 <= it <= 6
 type Lines = List<(Hertz, Line)?> where it.size <= 20
 
+// Writes a comment, a header and then the lines, of which a missing one is blank.
+fn as_file(lines: Lines, comment_end: Str = "\n", line_end: Str = "\n") -> Text {
+  var text = "# cell 7{comment_end}frequency_hz,real_ohm,imag_ohm"
+  for line in lines {
+    text.add(line_end)
+    if line is some((hz, kind)) { text.add("{hz}{kind.rest}") }
+  }
+
+  text
+}
+
+// Returns what `numbered_rows` should give for that file, if these kinds of line are listed.
+fn expected_rows(lines: Lines, is_listed: fn(Line) -> Bool) -> List<Text> {
+  var rows = List<Text>()
+  for i, line in lines {
+    (hz, kind) = line else continue
+    shown_hz = if kind is :short | :stray_quote { "?" } else { "{hz}" }
+    if is_listed(kind) { rows.push("{i + 3} {shown_hz} {kind.reason}".trim()) }
+  }
+
+  rows
+}
+
 test "the report has each measured line once, with its own frequency and reason" (lines: Lines)
     with scenarios {
   // Readings may be pasted under a header from another system.
   (comment_end, line_end) = (each("\n", "\r\n", "\r"), each("\n", "\r\n", "\r"))
-  var input = "# cell 7{comment_end}frequency_hz,real_ohm,imag_ohm", expected = List<Text>()
-  for i, line in lines {
-    input.add(line_end)
-    (hz, kind) = line else continue
-    input.add("{hz}{kind.rest}")
-    shown_hz = if kind is :short | :stray_quote { "?" } else { "{hz}" }
-    expected.push("{i + 3} {shown_hz} {kind.reason}".trim())
-  }
-
   with_tool(() => {
-    outcome = run_command("- {cell} -m Rb", input: input)
-    expect numbered_rows(outcome.stdout) == expected
+    outcome = run_command("- {cell} -m Rb", input: as_file(lines, comment_end, line_end))
+    expect numbered_rows(outcome.stdout) == expected_rows(lines, _ => true)
 
     usable = lines.filter_map(line => line).filter(((_, kind)) => kind.reason == "")
     unphysical = lines.count(line => line is some((_, :inductive | :negative)))
@@ -197,21 +209,10 @@ test "the report has each measured line once, with its own frequency and reason"
 
 test "each line of a short is counted as used, or listed with its own reason" (lines: Lines)
     with scenarios {
-  var short = "frequency_hz,real_ohm,imag_ohm\n", used = 0, expected = List<Text>()
-  for i, line in lines {
-    short.add("\n")
-    (hz, kind) = line else continue
-    short.add("{hz}{kind.rest}")
-    shown_hz = if kind is :short | :stray_quote { "?" } else { "{hz}" }
-    if kind is :plain | :capacitive | :inductive {
-      used += 1
-    } else {
-      expected.push("{i + 3} {shown_hz} {kind.reason}")
-    }
-  }
-
+  expected = expected_rows(lines, kind => kind is not :plain | :capacitive | :inductive)
+  used = lines.count(line => line is not none) - expected.size
   with_tool(() => {
-    outcome = run_command("rough.csv {cell} -m Rb --short -", input: short)
+    outcome = run_command("rough.csv {cell} -m Rb --short -", input: as_file(lines))
     if used == 0 {
       expect outcome == refusal("--short: the sweep has no usable line")
     } else {
