@@ -3,33 +3,31 @@ import math { tau }
 import random
 import ./cells { Scan, capacitor, cpe, finite_diffusion, inductor, parallel, resistor }
 import ./complex { Complex }
-import ./sweep { Filter, Point }
+import ./sweep { Filter, Inductive, Point }
 
 // With this cell, the conductivity is 1 / Rb.
 const cell = Cell { gap_cm: 1, area_cm2: 1 }
 const limits = Limits { max_misfit: 0.02, tolerance: 0.05 }
 
-fn conductivity(points: [Point], circuits: [Str]) -> F64? {
-  conductivity_of(Sweep { header_line: 1, used: points, left_out: [] }, circuits)
-}
-
-fn conductivity_of(measured: Sweep, circuits: [Str]) -> F64? {
-  models = circuits.map(circuit => Model.parse(circuit))
-  :fitted(_, :determined(_, reported)) = analyze(measured, models, cell, limits) else return none
-  reported
-}
-
-// Leaves out the readings that the command would.
-fn as_read(points: [Point]) -> Sweep {
+// Leaves out the readings that the command would, and analyzes the rest.
+fn analyzed(points: [Point], circuits: [Str], leads: Leads? = none) -> Analysis {
   text = cells.as_csv(points)
-  sweep.read(text.lines(), Filter { slack: limits.max_misfit })
+  inductive: Inductive = if leads is none { :refused } else { :within_leads }
+  measured = sweep.read(text.lines(), Filter { inductive, slack: limits.max_misfit })
+  analyze(measured, circuits.map(circuit => Model.parse(circuit)), cell, limits, leads)
+}
+
+fn Analysis.conductivity(self) -> F64? {
+  :fitted(_, :determined(_, reported)) = self else return none
+  reported
 }
 
 fn is_right(reported: F64, true_ohms: F64) -> Bool { 1 / 1.05 < reported * true_ohms < 1.05 }
 
 test "however little of the plateau is measured, an answer is right" {
   scan = Scan { top_hz: each(1.0, 10.0, 30.0, 100.0, 1e3, 1e5), noise: each(0.0, 0.003, 0.01) }
-  reported = conductivity(scan.measure(w => cells.blocking(w)), ["Rb-C", "Rb-CPE", "p(Rb,C)-CPE"])
+  points = scan.measure(w => cells.blocking(w))
+  reported = analyzed(points, ["Rb-C", "Rb-CPE", "p(Rb,C)-CPE"]).conductivity()
   if reported is some(value) { expect is_right(value, 50) }
   if scan.top_hz >= 1e3 { expect reported is not none }
 }
@@ -39,7 +37,7 @@ test "a model that's slightly wrong doesn't give a wrong answer" {
   scan = Scan { top_hz: each(10.0, 30.0, 100.0, 300.0, 1e3), decades: 2, noise: each(0.0, 0.003) }
   exponent = each(0.98, 0.99, 0.995)
   points = scan.measure(w => resistor(50) + cpe(2e-5, exponent, w))
-  if conductivity(points, ["Rb-C"]) is some(value) { expect is_right(value, 50) }
+  if analyzed(points, ["Rb-C"]).conductivity() is some(value) { expect is_right(value, 50) }
 }
 
 table Chemistry | circuit: Str {
@@ -69,7 +67,7 @@ test "a full, noisy sweep gets its answer, beside models that are too simple" {
   chemistry = each(Chemistry.all)
   scan = Scan { top_hz: 1e6, decades: 7, noise: 0.005, seed: each(1, 2, 3) }
   points = scan.measure(w => chemistry.ohms(w))
-  reported = conductivity(points, ["Rb-CPE", chemistry.circuit, "Rb-p(R1,C1)"])
+  reported = analyzed(points, ["Rb-CPE", chemistry.circuit, "Rb-p(R1,C1)"]).conductivity()
   expect reported is some(value) and is_right(value, 20)
 }
 
@@ -79,7 +77,7 @@ test "diffusion that's too fast for the sweep isn't taken for the electrolyte" {
       + parallel(resistor(90) + finite_diffusion(:blocking, 230, 8e-8, w), capacitor(1.4e-10, w))
   })
 
-  expect conductivity(points, ["Rb-p(R1-Wo,C)"]) is none
+  expect analyzed(points, ["Rb-p(R1-Wo,C)"]).conductivity() is none
 }
 
 test "an electrolyte whose own arc is above the sweep isn't given the electrodes' arc" {
@@ -88,8 +86,7 @@ test "an electrolyte whose own arc is above the sweep isn't given the electrodes
   })
 
   // The best fit is the true one. But with some inductance, the arcs fit about as well exchanged.
-  expect analyze(as_read(points), [Model.parse("p(Rb,C)-p(R1,CPE)")], cell, limits)
-      is :fitted([fit], :ambiguous(0, 0, rival))
+  expect analyzed(points, ["p(Rb,C)-p(R1,CPE)"]) is :fitted([fit], :ambiguous(0, 0, rival))
     and fit.bulk_ohms.is_near(190, 1)
     and rival.is_near(305, 1)
 }
@@ -99,7 +96,7 @@ fn hidden_film(w: F64) -> Complex { resistor(20) + parallel(resistor(30), capaci
 
 test "an arc that happens to fit the noise doesn't rule out one above the sweep" {
   points = Scan { noise: 0.005, seed: 38 }.measure(w => hidden_film(w) + capacitor(2e-5, w))
-  expect conductivity(points, ["Rb-p(R1,C1)-C2"]) is none
+  expect analyzed(points, ["Rb-p(R1,C1)-C2"]).conductivity() is none
 }
 
 test "at most one in a hundred sweeps that can't determine Rb gets a conductivity" {
@@ -112,7 +109,7 @@ test "at most one in a hundred sweeps that can't determine Rb gets a conductivit
     })
 
     circuit = if is_blocking { "Rb-p(R1,C1)-C2" } else { "Rb-p(R1,C1)" }
-    if conductivity(points, [circuit]) is not none { answers += 1 }
+    if analyzed(points, [circuit]).conductivity() is not none { answers += 1 }
   }
 
   expect answers <= 2
@@ -125,7 +122,7 @@ test "an arc that the leads hide isn't taken for the electrolyte" {
   })
 
   expect points.all(point => point.ohms.im < 0.01 * point.ohms.abs())
-  expect conductivity(points, ["Rb-p(R1,C1)"]) is none
+  expect analyzed(points, ["Rb-p(R1,C1)"]).conductivity() is none
 }
 
 test "whatever the leads' inductance, an answer is right, and a whole arc gets one" {
@@ -142,13 +139,12 @@ test "whatever the leads' inductance, an answer is right, and a whole arc gets o
       + parallel(resistor(arc_ohms), capacitor(1 / (tau * arc_hz * arc_ohms), w))
   })
 
-  measured = as_read(points)
-  reported = conductivity_of(measured, ["Rb-p(R1,C1)"])
-  if reported is some(value) { expect is_right(value, bulk_ohms) }
+  outcome = analyzed(points, ["Rb-p(R1,C1)"])
+  if outcome.conductivity() is some(value) { expect is_right(value, bulk_ohms) }
 
   // Long leads can bend even a whole arc so far that the model isn't adequate.
-  if arc_hz <= 1e4 and reported is none {
-    expect Fit.of(Model.parse("Rb-p(R1,C1)"), Target.new(measured.used), 0.05).misfit > 0.02
+  if arc_hz <= 1e4 {
+    expect outcome is :fitted(_, :determined(_, _) | :none_adequate(_))
   }
 }
 
@@ -160,7 +156,7 @@ test "with either sign, an answer is right, however much of the sweep is flat" {
   })
 
   circuit = each("Rb", "p(Rb,C)", "Rb-C", "Rb-p(R1,C1)")
-  reported = conductivity_of(as_read(points), [circuit])
+  reported = analyzed(points, [circuit]).conductivity()
   if reported is some(value) { expect is_right(value, 20) }
   if sign > 0 and circuit == "Rb-p(R1,C1)" { expect reported is not none }
 }
@@ -171,7 +167,7 @@ test "more readings don't average away the instrument's own error" {
     (resistor(50) + capacitor(1.5e-5, w)) * Complex { re: 1, im: 0.0009 }
   })
 
-  expect conductivity(points, ["Rb-C"]) is none
+  expect analyzed(points, ["Rb-C"]).conductivity() is none
 }
 
 test "with readings that are all off by up to 0.1%, an answer is right, however many there are" {
@@ -191,16 +187,9 @@ test "with readings that are all off by up to 0.1%, an answer is right, however 
     (resistor(50) + cpe(2e-5, exponent, w)) * Complex { re: 1, im: error }
   })
 
-  reported = conductivity(points, [circuit])
+  reported = analyzed(points, [circuit]).conductivity()
   if reported is some(value) { expect is_right(value, 50) }
   if scan.top_hz == 100 { expect reported is not none }
-}
-
-// Leaves out the readings that the command would if it were given leads, and fits the rest.
-fn analysis_with(leads: Leads, points: [Point], circuit: Str) -> Analysis {
-  text = cells.as_csv(points)
-  measured = sweep.read(text.lines(), Filter { inductive: :within_leads, slack: limits.max_misfit })
-  analyze(measured, [Model.parse(circuit)], cell, limits, leads)
 }
 
 test "with the leads taken out, an answer is right, and a whole arc gets one" {
@@ -217,8 +206,8 @@ test "with the leads taken out, an answer is right, and a whole arc gets one" {
       + parallel(resistor(arc_ohms), capacitor(1 / (tau * arc_hz * arc_ohms), w))
   })
 
-  outcome = analysis_with(Leads.constant(lead_ohms, 0), points, "Rb-p(R1,C1)")
-  if outcome is :fitted(_, :determined(_, reported)) { expect is_right(reported, bulk_ohms) }
+  outcome = analyzed(points, ["Rb-p(R1,C1)"], Leads.constant(lead_ohms, 0))
+  if outcome.conductivity() is some(reported) { expect is_right(reported, bulk_ohms) }
   if arc_hz <= 1e4 { expect outcome.has_conductivity() }
 }
 
@@ -232,14 +221,14 @@ test "with leads and either sign, an answer is right" {
   })
 
   circuit = each("Rb", "p(Rb,C)", "Rb-p(R1,C1)")
-  outcome = analysis_with(Leads.constant(0.3, 0), points, circuit)
-  if outcome is :fitted(_, :determined(_, reported)) { expect is_right(reported, 2) }
+  outcome = analyzed(points, [circuit], Leads.constant(0.3, 0))
+  if outcome.conductivity() is some(reported) { expect is_right(reported, 2) }
   if sign > 0 and circuit == "Rb-p(R1,C1)" { expect outcome.has_conductivity() }
 }
 
 test "readings that are more inductive than any leads can make a sweep unfit" {
   points = Scan { top_hz: 100 }.measure(w => resistor(2) + capacitor(-1e-2, w))
-  expect analysis_with(Leads.constant(0.3, 0), points, "Rb") is :not_fitted(:mostly_unphysical)
+  expect analyzed(points, ["Rb"], Leads.constant(0.3, 0)) is :not_fitted(:mostly_unphysical)
 }
 
 // Each has an Rb of 2 ohms.
@@ -265,10 +254,10 @@ test "an answer is right if the leads are off by all of their doubt, wherever Rb
     resistor(true_lead_ohms) + inductor(1e-6, w) + kind.ohms(w)
   })
 
-  outcome = analysis_with(Leads.constant(0.5, error), points, kind.circuit)
+  outcome = analyzed(points, [kind.circuit], Leads.constant(0.5, error))
 
   // It may be off by just the tolerance, as it is in series with an error of 0.2.
-  if outcome is :fitted(_, :determined(_, reported)) {
+  if outcome.conductivity() is some(reported) {
     expect max(reported * 2, 1 / (reported * 2)) <= 1.05 + 1e-12
   }
 
@@ -278,8 +267,7 @@ test "an answer is right if the leads are off by all of their doubt, wherever Rb
 // An Rb of 2 could bear a doubt of 0.03 if it were in series. Here that moves it by 8%.
 test "a doubt that moves Rb by more than itself withholds the conductivity" {
   points = Scan {}.measure(w => resistor(0.3) + inductor(1e-6, w) + SmallCell.leaky.ohms(w))
-  expect analysis_with(Leads.constant(0.3, 0.1), points, "p(Rb-C1,R1)")
-    is :fitted(_, :doubtful(0, _))
+  expect analyzed(points, ["p(Rb-C1,R1)"], Leads.constant(0.3, 0.1)) is :fitted(_, :doubtful(0, _))
 }
 
 // Draws a number within this factor of the typical one.
@@ -322,8 +310,8 @@ test "with two arcs, an answer is right, whatever the inductance of leads that a
     seed: u64(seed),
   }
 
-  measured = as_read(scan.measure(w => inductor(henries, w) + arcs.ohms(w)))
-  if conductivity_of(measured, [two_arc_circuits[seed % 2]]) is some(value) {
+  points = scan.measure(w => inductor(henries, w) + arcs.ohms(w))
+  if analyzed(points, [two_arc_circuits[seed % 2]]).conductivity() is some(value) {
     expect is_right(value, arcs.bulk_ohms)
   }
 }
@@ -343,6 +331,6 @@ test "with two arcs, an answer is right, wherever the leads are within their dou
   }
 
   points = scan.measure(w => resistor(lead_ohms) + inductor(henries, w) + arcs.ohms(w))
-  outcome = analysis_with(Leads.constant(2, 0.1), points, two_arc_circuits[seed % 2])
-  if outcome is :fitted(_, :determined(_, reported)) { expect is_right(reported, arcs.bulk_ohms) }
+  outcome = analyzed(points, [two_arc_circuits[seed % 2]], Leads.constant(2, 0.1))
+  if outcome.conductivity() is some(reported) { expect is_right(reported, arcs.bulk_ohms) }
 }

@@ -1,10 +1,10 @@
 import ./cells { Scan, coin_cell }
-import ./fit { Fit, with_errors }
+import ./fit { fitted, with_errors }
 import ./leads { Leads }
 
 test "an Rb that's in series moves by just the doubt, each way" {
   points = Scan { top_hz: 1e6, noise: 0.002 }.measure(w => coin_cell(1e-6, w))
-  fit = Fit.of(Model.parse("Rb-CPE"), Target.new(points, Leads.constant(0.3, 0.5)), 0.05)
+  fit = fitted("Rb-CPE", points, Leads.constant(0.3, 0.5))
   refits = fit.doubt_refits else panic("there's a doubt")
   expect refits.bulk_if_less.is_near(fit.bulk_ohms + 0.15, 1e-7)
   expect refits.bulk_if_more.is_near(fit.bulk_ohms - 0.15, 1e-7)
@@ -15,8 +15,7 @@ test "a doubt that's within the tolerance gives a rival if the noise makes up th
   // 0.01.
   points = Scan { top_hz: 1e6 }.measure(w => coin_cell(1e-6, w))
   (doubt, has_rival) = each((0.08, false), (0.094, true))
-  target = Target.new(points, Leads.constant(0.3, doubt / 0.3))
-  fit = Fit.of(Model.parse("Rb-CPE"), target, 0.05)
+  fit = fitted("Rb-CPE", points, Leads.constant(0.3, doubt / 0.3))
   expect fit.rival_ohms is none and (fit.doubt_refits?.rival_ohms is not none) == has_rival
 }
 

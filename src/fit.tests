@@ -4,8 +4,14 @@ import ./cells {
 }
 import ./sweep { Point }
 
-pub fn fitted(model: Str, points: [Point]) -> Fit {
-  Fit.of(Model.parse(model), Target.new(points), 0.05)
+pub fn fitted(model: Str, points: [Point], leads: Leads? = none) -> Fit {
+  Fit.of(Model.parse(model), Target.new(points, leads), 0.05)
+}
+
+// Makes up a fit to one point, for the tests of the verdict and the report.
+pub fn fit_with(parameter_count: Size, misfit: Amount, bulk_ohms: Amount, name: Str = "") -> Fit {
+  leftovers: List<Complex> = [Complex { re: misfit, im: 0 }]
+  Fit { name, parameter_count, values: [], bulk_ohms, leftovers, misfit, rival_ohms: none }
 }
 
 fn Fit.has_values(self, expected: [F64], tolerance: F64) -> Bool {
@@ -148,13 +154,10 @@ test "no readings make a value negative or the misfit undefined" (readings: Read
   expect fit.misfit.is_finite() and fit.values.all(value => value.amount >= 0)
 }
 
-pub fn fitted_with_leads(model: Str, points: [Point], lead_ohms: Amount) -> Fit {
-  Fit.of(Model.parse(model), Target.new(points, Leads.constant(lead_ohms, 0)), 0.05)
-}
-
 test "with leads, an exact sweep gives back the cell's values and then the inductance" {
   henries = each(1e-8, 1e-6, 9.9e-6)
-  fit = fitted_with_leads("Rb-CPE", Scan { top_hz: 1e6 }.measure(w => coin_cell(henries, w)), 0.3)
+  points = Scan { top_hz: 1e6 }.measure(w => coin_cell(henries, w))
+  fit = fitted("Rb-CPE", points, Leads.constant(0.3, 0))
   expect fit.has_values([2, 2e-5, 0.9, henries], 1e-6) and fit.misfit < 1e-8
   expect fit.values[3].name == "leads.L" and fit.values[3].unit == "H"
   expect fit.parameter_count == 4 and fit.rival_ohms is none
@@ -162,13 +165,14 @@ test "with leads, an exact sweep gives back the cell's values and then the induc
 
 test "the inductance stays from 0 to 10 microhenries, though more or less would fit better" {
   (henries, nearest) = each((-1e-6, 0.0), (1.2e-5, 1e-5))
-  fit = fitted_with_leads("Rb-CPE", Scan { top_hz: 1e6 }.measure(w => coin_cell(henries, w)), 0.3)
+  points = Scan { top_hz: 1e6 }.measure(w => coin_cell(henries, w))
+  fit = fitted("Rb-CPE", points, Leads.constant(0.3, 0))
   expect fit.values[3].amount == nearest and fit.misfit > 0.01
 }
 
 test "with leads, the leftovers follow from the values, and are relative to the measured |Z|" {
   points = Scan { top_hz: 1e6, noise: 0.02 }.measure(w => coin_cell(2e-6, w))
-  fit = fitted_with_leads("Rb-C", points, 0.3)
+  fit = fitted("Rb-C", points, Leads.constant(0.3, 0))
   [rb, c, l] = fit.values.map(value => value.amount) else panic("the fit has three values")
   for i, point in points {
     ohms = resistor(0.3 + rb) + capacitor(c, tau * point.hz) + inductor(l, tau * point.hz)
@@ -178,7 +182,7 @@ test "with leads, the leftovers follow from the values, and are relative to the 
 
 test "leads with more resistance than was measured leave Rb near zero, and not below it" {
   points = Scan { top_hz: 1e6 }.measure(w => coin_cell(1e-6, w))
-  expect 0 <= fitted_with_leads("Rb-CPE", points, each(3.0, 30.0)).bulk_ohms < 1e-3
+  expect 0 <= fitted("Rb-CPE", points, Leads.constant(each(3.0, 30.0), 0)).bulk_ohms < 1e-3
 }
 
 test "with any leads, no readings make a value negative or the misfit undefined" (
@@ -186,6 +190,6 @@ test "with any leads, no readings make a value negative or the misfit undefined"
 ) {
   points = readings.map(((at, reading)) => Point { line: 2, hz: at.hz, ohms: reading.ohms })
   repeated = List.filled_by(6, i => points[i % points.size])
-  fit = fitted_with_leads("p(Rb,C)-W", repeated, each(0.0, 4.0, 1e30))
+  fit = fitted("p(Rb,C)-W", repeated, Leads.constant(each(0.0, 4.0, 1e30), 0))
   expect fit.misfit.is_finite() and fit.values.all(value => value.amount >= 0)
 }

@@ -1,5 +1,6 @@
 import csv
 import ./complex { Complex }
+import ./fit { fit_with }
 import ./verdict { Cell }
 
 const cell = Cell { gap_cm: 1, area_cm2: 1 }
@@ -11,21 +12,16 @@ const one_point = Sweep {
   left_out: [],
 }
 
-fn fit_with(name: Str, parameter_count: Size, misfit: F64, bulk_ohms: F64) -> Fit {
-  leftovers: List<Complex> = [Complex { re: misfit, im: 0 }]
-  Fit { name, parameter_count, values: [], bulk_ohms, leftovers, misfit, rival_ohms: none }
-}
-
 fn report_on(fits: [Fit]) -> Text {
   text(one_point, :fitted(fits, verdict.decide(fits, [], cell, limits)), limits)
 }
 
 test "a dispute names the two models that disagree, even if neither was chosen" {
   report = report_on([
-    fit_with("poor", 1, 0.5, 500),
-    fit_with("high", 3, 0.01, 52),
-    fit_with("simple", 2, 0.015, 50),
-    fit_with("low", 4, 0.01, 48),
+    fit_with(1, 0.5, 500, "poor"),
+    fit_with(3, 0.01, 52, "high"),
+    fit_with(2, 0.015, 50, "simple"),
+    fit_with(4, 0.01, 48, "low"),
   ])
 
   expect report.starts_with("Conductivity withheld: low and high are both adequate, but disagree")
@@ -35,9 +31,9 @@ test "a dispute names the two models that disagree, even if neither was chosen" 
 
 test "a rival is blamed on its own model, beside that model's Rb" {
   report = report_on([
-    Fit { ..fit_with("poor", 1, 0.5, 500), rival_ohms: 400 },
-    fit_with("simple", 2, 0.015, 50),
-    Fit { ..fit_with("loose", 3, 0.01, 51), rival_ohms: 30 },
+    Fit { ..fit_with(1, 0.5, 500, "poor"), rival_ohms: 400 },
+    fit_with(2, 0.015, 50, "simple"),
+    Fit { ..fit_with(3, 0.01, 51, "loose"), rival_ohms: 30 },
   ])
 
   expect report.lines()[0]
@@ -48,14 +44,14 @@ test "a rival is blamed on its own model, beside that model's Rb" {
 }
 
 test "with no adequate model, the closest is shown, and marked as not adequate" {
-  report = report_on([fit_with("far", 1, 0.5, 500), fit_with("near", 2, 0.03, 50)])
+  report = report_on([fit_with(1, 0.5, 500, "far"), fit_with(2, 0.03, 50, "near")])
   expect report.contains("\nClosest model, which isn't adequate: near\n")
   expect report.contains("at worst 3.00% on line 2")
   expect not report.contains("mS/cm") and not report.contains("20.00")
 }
 
 test "each model's row has its own Rb, and is marked adequate up to the limit itself" {
-  report = report_on([fit_with("over", 1, 0.0201, 500), fit_with("at", 2, 0.02, 50)])
+  report = report_on([fit_with(1, 0.0201, 500, "over"), fit_with(2, 0.02, 50, "at")])
   expect report.lines()[4..6].map(row => row.words().list().join(" "))
     == ["over 1 2.01% no 500.0", "at 2 2.00% yes 50.00"]
 }
@@ -64,9 +60,9 @@ fn row_on(analysis: Analysis) -> Text { row("25 C", analysis, limits).utf8_lossy
 
 test "a row has the chosen model's own numbers, even if another is to blame" {
   fits = [
-    fit_with("poor", 1, 0.5, 500),
-    fit_with("p(Rb,C)", 2, 0.015, 50),
-    fit_with("big", 3, 0.01, 51),
+    fit_with(1, 0.5, 500, "poor"),
+    fit_with(2, 0.015, 50, "p(Rb,C)"),
+    fit_with(3, 0.01, 51, "big"),
   ]
   expect row_on(:fitted(fits, :determined(1, 0.02))) == "25 C,20.00,\"p(Rb,C)\",50.00,1.50,\n"
   expect row_on(:fitted(fits, :ambiguous(1, 2, 30)))
@@ -78,7 +74,7 @@ expect row_on(:not_fitted(:too_few_frequencies(4)))
   == "25 C,,,,,these models need at least 4 different usable frequencies\n"
 
 test "a row gives each reason in the report's words, and the model that the report shows" {
-  fits = [fit_with("p(Rb,C)", 2, 0.015, 50), fit_with("Rb-p(R1,C1)", 3, 0.01, 60)]
+  fits = [fit_with(2, 0.015, 50, "p(Rb,C)"), fit_with(3, 0.01, 60, "Rb-p(R1,C1)")]
   analysis: Analysis = each(
     :not_fitted(:second_header(43)),
     :not_fitted(:mostly_unphysical),

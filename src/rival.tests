@@ -1,7 +1,8 @@
 import math { tau }
 import random
 import ./cells { Scan, capacitor, parallel, resistor }
-import ./fit { Fit, fitted, fitted_with_leads, with_errors }
+import ./fit { Fit, fitted, with_errors }
+import ./leads { Leads }
 import ./sweep { Point }
 
 test "a sweep that reaches the resistive plateau has no rival fit" {
@@ -30,8 +31,8 @@ test "the inductance takes a degree of freedom from the confidence interval" {
   // That's 1.47 times with five degrees of freedom and 1.88 with four, and 4.76 / 1.88 is 2.53.
   exact = Point { line: 4, hz: 0.1, ohms: resistor(50) }
   expect fitted("Rb", with_errors(0.026) + [exact]).rival_ohms is none
-  expect fitted_with_leads("Rb", with_errors(0.026) + [exact], 0).rival_ohms is not none
-  expect fitted_with_leads("Rb", with_errors(0.024) + [exact], 0).rival_ohms is none
+  expect fitted("Rb", with_errors(0.026) + [exact], Leads.constant(0, 0)).rival_ohms is not none
+  expect fitted("Rb", with_errors(0.024) + [exact], Leads.constant(0, 0)).rival_ohms is none
 }
 
 test "a rival is looked for above Rb as well as below" {

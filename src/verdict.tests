@@ -1,12 +1,9 @@
 import ./complex { Complex }
 import ./doubt { Refits }
+import ./fit { fit_with }
 
 const cell = Cell { gap_cm: 0.5, area_cm2: 2 }
 const limits = Limits { max_misfit: 0.02, tolerance: 0.25 }
-
-fn fit_with(parameter_count: Size, misfit: Amount, bulk_ohms: Amount) -> Fit {
-  Fit { name: "", parameter_count, values: [], bulk_ohms, leftovers: [], misfit, rival_ohms: none }
-}
 
 test "the simplest adequate model gives the conductivity" {
   fits = [fit_with(5, 0.001, 51), fit_with(2, 0.021, 500), fit_with(3, 0.02, 50)]
