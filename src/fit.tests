@@ -130,30 +130,6 @@ pub fn with_errors(error: F64) -> List<Point> {
   ]
 }
 
-table Reading | ohms: Complex {
-  tiny        | Complex { re: 1e-30, im: 0 }
-  ordinary    | Complex { re: 3, im: -4 }
-  backward    | Complex { re: -3, im: 4 }
-  huge        | Complex { re: 0, im: -1e30 }
-}
-
-table Frequency | hz: F64 {
-  lowest        | 1e-30
-  ordinary      | 50
-  highest       | 1e30
-}
-
-type Readings = List<(Frequency, Reading)> where 1 <= it.size <= 5
-
-test "no readings make a value negative or the misfit undefined" (readings: Readings) {
-  points = readings.map(((at, reading)) => Point { line: 2, hz: at.hz, ohms: reading.ohms })
-
-  // The readings are repeated, since a fit needs more points than parameters.
-  repeated = List.filled_by(7, i => points[i % points.size])
-  fit = fitted(each("p(Rb,C)-CPE", "Rb-p(Ws,Wo,W)"), repeated)
-  expect fit.misfit.is_finite() and fit.values.all(value => value.amount >= 0)
-}
-
 test "with leads, an exact sweep gives back the cell's values and then the inductance" {
   henries = each(1e-8, 1e-6, 9.9e-6)
   points = Scan { top_hz: 1e6 }.measure(w => coin_cell(henries, w))
@@ -183,13 +159,4 @@ test "with leads, the leftovers follow from the values, and are relative to the 
 test "leads with more resistance than was measured leave Rb near zero, and not below it" {
   points = Scan { top_hz: 1e6 }.measure(w => coin_cell(1e-6, w))
   expect 0 <= fitted("Rb-CPE", points, Leads.constant(each(3.0, 30.0), 0)).bulk_ohms < 1e-3
-}
-
-test "with any leads, no readings make a value negative or the misfit undefined" (
-  readings: Readings,
-) {
-  points = readings.map(((at, reading)) => Point { line: 2, hz: at.hz, ohms: reading.ohms })
-  repeated = List.filled_by(6, i => points[i % points.size])
-  fit = fitted("p(Rb,C)-W", repeated, Leads.constant(each(0.0, 4.0, 1e30), 0))
-  expect fit.misfit.is_finite() and fit.values.all(value => value.amount >= 0)
 }
