@@ -14,17 +14,18 @@ pub const max_lead_henries = 1e-5
 pub data Point { line: Int, hz: Magnitude, ohms: Complex }
 pub data LeftOut { line: Int, hz: F64?, ohms: Complex?, reason: Reason }
 
+// A line that's left out gets the first of these that applies to it.
 pub table Reason | message: Str {
   commented_out  | "commented out"
   second_header  | "a second header"
-  skipped        | "named by --skip-line"
   bad_cells      | "its cells don't match the header's"
   not_a_number   | "a value is missing or isn't a number"
+  skipped        | "named by --skip-line"
   bad_frequency  | "the frequency is zero, negative or out of range"
-  bad_impedance  | "the impedance is zero or out of range"
   below_window   | "below --min-hz"
   above_window   | "above --max-hz"
   above_short    | "above the short's highest frequency"
+  bad_impedance  | "the impedance is zero or out of range"
   inductive      | "inductive, which no resistive or capacitive element is"
   beyond_leads   | "more inductive than any leads"
   negative_real  | "a negative real part, which no passive cell has"
@@ -91,48 +92,42 @@ fn Layout.of_header(header: Str) -> Layout {
   Layout { separator, width: names.size, frequency, real, imaginary, imaginary_sign }
 }
 
-// What could be read from one line.
-type Reading = complete(F64, Complex) | incomplete(F64?, Reason)
+type Use = used(Point) | left_out(LeftOut)
 
-// A comment or a header is known by its text, and not by the cells that this layout looks at. The #
-// may be in a column that's ignored, and another sweep may have other columns.
-fn Layout.read(self, line: Str) -> Reading {
-  claim if line.starts_with("#") or is_header(line) {
-    result is :incomplete(none, _)
-  } else {
-    identical(result, @read_cells(line))
-  }
-
-  if line.starts_with("#") { return :incomplete(none, :commented_out) }
-  if line.lower_ascii().contains("frequency_hz") { return :incomplete(none, :second_header) }
-  @read_cells(line)
+fn unread(line: Int, reason: Reason, hz: F64? = none) -> Use {
+  :left_out(LeftOut { line, hz, ohms: none, reason })
 }
 
-fn Layout.read_cells(self, line: Str) -> Reading {
-  claim (result is :complete(_, _))
-    == [@frequency, @real, @imaginary].all(column => @number_at(line, column) is not none)
-
+// Tries each reason in the order of their table. Those that need the line's numbers come last, and
+// are in `Filter.objection`.
+fn judge(line: Int, text: Str, layout: Layout, filter: Filter) -> Use {
   claim match result {
-    :complete(hz, ohms) => identical(@number_at(line, @frequency), hz)
-      and identical(@number_at(line, @real), ohms.re)
-      and @number_at(line, @imaginary) is some(im)
-      and identical(im * @imaginary_sign, ohms.im)
-    :incomplete(hz, reason) =>
-      identical(@number_at(line, @frequency), hz) and reason is :bad_cells | :not_a_number
+    :used(point) => point.line == line and is_rightly_used(point, text, layout, filter)
+    :left_out(entry) => entry.line == line and is_rightly_left_out(entry, text, layout, filter)
   }
 
-  cells = cells_of(line, @separator) else return :incomplete(none, :bad_cells)
-  if cells.size != @width { return :incomplete(none, :bad_cells) }
+  // A comment or a header is known by its text, and not by the cells that this layout looks at. The
+  // # may be in a column that's ignored, and another sweep may have other columns.
+  if text.starts_with("#") { return unread(line, :commented_out) }
+  if text.lower_ascii().contains("frequency_hz") { return unread(line, :second_header) }
 
-  hz = cells[@frequency].trim().to_float() else return :incomplete(none, :not_a_number)
-  re = cells[@real].trim().to_float() else return :incomplete(hz, :not_a_number)
-  im = cells[@imaginary].trim().to_float() else return :incomplete(hz, :not_a_number)
-  :complete(hz, Complex { re, im: im * @imaginary_sign })
+  cells = cells_of(text, layout.separator) else return unread(line, :bad_cells)
+  if cells.size != layout.width { return unread(line, :bad_cells) }
+
+  hz = cells[layout.frequency].trim().to_float() else return unread(line, :not_a_number)
+  re = cells[layout.real].trim().to_float() else return unread(line, :not_a_number, hz)
+  im = cells[layout.imaginary].trim().to_float() else return unread(line, :not_a_number, hz)
+  ohms = Complex { re, im: im * layout.imaginary_sign }
+  match filter.objection(line, hz, ohms) {
+    some(reason) => :left_out(LeftOut { line, hz, ohms, reason })
+    none => :used(Point { line, hz, ohms })
+  }
 }
 
-fn Filter.objection(self, hz: F64, ohms: Complex) -> Reason? {
+fn Filter.objection(self, line: Int, hz: F64, ohms: Complex) -> Reason? {
   claim if result is none { Magnitude.of(hz) is not none }
 
+  if @skipped_lines.has(line) { return :skipped }
   if Magnitude.of(hz) is none { return :bad_frequency }
   if @min_hz is some(lowest) and hz < lowest { return :below_window }
   if @max_hz is some(highest) and hz > highest { return :above_window }
@@ -148,30 +143,6 @@ fn Filter.objection(self, hz: F64, ohms: Complex) -> Reason? {
 
   if -ohms.re > @slack * size { return :negative_real }
   none
-}
-
-type Use = used(Point) | left_out(LeftOut)
-
-fn Filter.judge(self, line: Int, reading: Reading) -> Use {
-  claim match result {
-    :used(point) => point.line == line
-    :left_out(entry) => entry.line == line
-  }
-
-  claim match result {
-    :used(point) => is_rightly_used(point, reading, self)
-    :left_out(entry) => is_rightly_left_out(entry, reading, self)
-  }
-
-  is_skipped = @skipped_lines.has(line)
-  match reading {
-    :incomplete(hz, reason) => :left_out(LeftOut { line, hz, ohms: none, reason })
-    :complete(hz, ohms) if is_skipped => :left_out(LeftOut { line, hz, ohms, reason: :skipped })
-    :complete(hz, ohms) => match @objection(hz, ohms) {
-      some(reason) => :left_out(LeftOut { line, hz, ohms, reason })
-      none => :used(Point { line, hz, ohms })
-    }
-  }
 }
 
 // The used points are returned from the highest frequency to the lowest.
@@ -194,16 +165,16 @@ pub fn read(lines: [Str], filter: Filter) -> Sweep {
     }
   }
 
-  // Each point holds its own line's numbers, and each reason is true of its own line.
+  // Each point holds its own line's numbers, and each reason is the first that's true of its line.
   claim if succeeds {
     Layout.of_header(lines[result.header_line - 1]) returns layout
       and (every point in result.used {
         1 <= point.line <= lines.size
-          and is_rightly_used(point, layout.read(lines[point.line - 1]), filter)
+          and is_rightly_used(point, lines[point.line - 1], layout, filter)
       })
       and every entry in result.left_out {
         1 <= entry.line <= lines.size
-          and is_rightly_left_out(entry, layout.read(lines[entry.line - 1]), filter)
+          and is_rightly_left_out(entry, lines[entry.line - 1], layout, filter)
       }
   }
 
@@ -241,7 +212,7 @@ pub fn read(lines: [Str], filter: Filter) -> Sweep {
     }
 
     if lines[index].is_blank() { continue }
-    match filter.judge(index + 1, layout.read(lines[index])) {
+    match judge(index + 1, lines[index], layout, filter) {
       :used(point) => used.push(point)
       :left_out(entry) => left_out.push(entry)
     }
@@ -278,16 +249,38 @@ spec fn Layout.number_at(self, line: Str, column: Int) -> F64? {
   (try cells.get(column)).trim().to_float()
 }
 
-spec fn applies(reason: Reason, line: Int, hz: F64, ohms: Complex, filter: Filter) -> Bool {
+spec fn Layout.ohms_in(self, line: Str) -> Complex? {
+  re = try @number_at(line, @real)
+  Complex { re, im: (try @number_at(line, @imaginary)) * @imaginary_sign }
+}
+
+spec fn applies(reason: Reason, line: Int, text: Str, layout: Layout, filter: Filter) -> Bool {
+  (hz, ohms) = (layout.number_at(text, layout.frequency), layout.ohms_in(text))
+  match reason {
+    :commented_out => text.starts_with("#")
+    :second_header => is_header(text)
+    :bad_cells => cells_of(text, layout.separator)?.size != layout.width
+    :not_a_number => hz is none or ohms is none
+    else => hz is some(f) and ohms is some(z) and applies_to_numbers(reason, line, f, z, filter)
+  }
+}
+
+spec fn applies_to_numbers(
+  reason: Reason,
+  line: Int,
+  hz: F64,
+  ohms: Complex,
+  filter: Filter,
+) -> Bool {
   size = ohms.re.hypot(ohms.im)
   match reason {
-    :skipped => filter.skipped_lines.has(line)
     :commented_out | :second_header | :bad_cells | :not_a_number => false
+    :skipped => filter.skipped_lines.has(line)
     :bad_frequency => not (1e-30 <= hz <= 1e30)
-    :bad_impedance => not (1e-30 <= size <= 1e30)
     :below_window => filter.min_hz is some(lowest) and hz < lowest
     :above_window => filter.max_hz is some(highest) and hz > highest
     :above_short => filter.short_max_hz is some(highest) and hz > highest
+    :bad_impedance => not (1e-30 <= size <= 1e30)
     :inductive => filter.inductive is :refused and ohms.im > filter.slack * size
     :beyond_leads =>
       filter.inductive is :within_leads and ohms.im - tau * hz * 1e-5 > filter.slack * size
@@ -295,18 +288,22 @@ spec fn applies(reason: Reason, line: Int, hz: F64, ohms: Complex, filter: Filte
   }
 }
 
-spec fn is_rightly_used(point: Point, reading: Reading, filter: Filter) -> Bool {
-  reading is :complete(hz, ohms)
-    and identical(F64(point.hz), hz)
-    and identical(point.ohms, ohms)
-    and every reason: Reason { not applies(reason, point.line, hz, ohms, filter) }
+spec fn is_rightly_used(point: Point, text: Str, layout: Layout, filter: Filter) -> Bool {
+  identical(layout.number_at(text, layout.frequency), F64(point.hz))
+    and identical(layout.ohms_in(text), point.ohms)
+    and every reason: Reason { not applies(reason, point.line, text, layout, filter) }
 }
 
-spec fn is_rightly_left_out(entry: LeftOut, reading: Reading, filter: Filter) -> Bool {
-  match reading {
-    :incomplete(hz, reason) => identical(entry.hz, hz) and entry.reason == reason
-    :complete(hz, ohms) => identical(entry.hz, hz)
-      and identical(entry.ohms, ohms)
-      and applies(entry.reason, entry.line, hz, ohms, filter)
-  }
+spec fn is_rightly_left_out(entry: LeftOut, text: Str, layout: Layout, filter: Filter) -> Bool {
+  applies(entry.reason, entry.line, text, layout, filter)
+    and (every other: Reason {
+      if Int(other) < Int(entry.reason) { not applies(other, entry.line, text, layout, filter) }
+    })
+    and if entry.reason is :commented_out | :second_header {
+      entry.hz is none
+    } else {
+      identical(entry.hz, layout.number_at(text, layout.frequency))
+        and (entry.reason is :bad_cells | :not_a_number
+          or identical(entry.ohms, layout.ohms_in(text)))
+    }
 }

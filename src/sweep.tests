@@ -32,6 +32,14 @@ test "each unusable line gets its reason" {
   expect reason_for("10,5,-2", Filter { skipped_lines: [2] }) == :skipped
 }
 
+test "a damaged line is listed as that if it's skipped, and the window comes before a zero" {
+  filter = Filter { skipped_lines: [2], min_hz: 20 }
+  expect reason_for("10,5", filter) == :bad_cells and reason_for("10,x,0", filter) == :not_a_number
+  expect reason_for(each("0,5,-2", "10,0,0"), filter) == :skipped
+  expect reason_for("0,0,0", Filter { min_hz: 20 }) == :bad_frequency
+  expect reason_for("10,0,0", Filter { min_hz: 20 }) == :below_window
+}
+
 test "being commented out comes before every other reason" {
   line = each("#", "# a note", "#10,5,-2", "#10,\"5", "#0,0,0", "#{header}")
   filter = Filter { skipped_lines: each([], [2]) }
