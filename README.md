@@ -1,81 +1,128 @@
 # eisfit
 
-Fits competing circuit models to a test cell's impedance sweep, and reports the electrolyte's
-conductivity only when the sweep determines it.
+This command is for battery researchers. It works out the conductivity of a liquid electrolyte from
+impedance measurements of a test cell, and reports it only when those measurements determine it.
 
-`stet build` makes `tmp/main`, which needs the folder `main.foreign` beside it. It takes a C
-compiler and the GNU C library, whose `cpow`, `csqrt` and `ctanh` run in a sandbox.
+You give it the cell's dimensions, a sweep and some candidate models.
+- A **sweep** is a file of the cell's impedance, measured at many frequencies.
+- A **candidate model** is a circuit of resistive and capacitive elements that might explain the
+  sweep. For example, `Rb-C` is a resistor in series with a capacitor.
+- **`Rb`** is the resistor that stands for the electrolyte, and every model has one. The
+  conductivity is the gap between the electrodes, divided by their area and by `Rb`.
 
-    $ tmp/main samples/blocking.csv --gap-cm 0.5 --area-cm2 2 -m Rb-C -m Rb-CPE -m 'p(Rb,C)-CPE'
-    Conductivity: 4.996 mS/cm
+The command fits each model to the sweep. A model is *adequate* if its typical error, or *misfit*,
+is at most 2%. The simplest adequate model gives the conductivity. But if the sweep could as well be
+explained with an `Rb` that's off by more than the *tolerance*, which is 5%, the command withholds
+the conductivity and says why. You can change both percentages.
 
-    Models, which are adequate up to a misfit of 2.00%:
-      model        parameters  misfit  adequate  Rb (ohm)
-      Rb-C                  2  20.11%  no           52.62
-      Rb-CPE                3   0.22%  yes          50.04
-      p(Rb,C)-CPE           4   0.22%  yes          50.04
+## Getting started
+Run `stet build` in this folder. It makes the program `tmp/main`, and the folder `tmp/main.foreign`
+that has to stay beside it. You need a C compiler and the GNU C library, whose `cpow`, `csqrt` and
+`ctanh` the program runs in a sandbox. Run the examples from this folder too.
 
-    Simplest adequate model: Rb-CPE
-      Rb        50.04  ohm
-      CPE.Q  1.994e-5  S*s^n
-      CPE.n    0.8804
+This example tries three models on a sample sweep. `CPE` is an imperfect capacitor, and `p(…)` puts
+elements in parallel, as [Models](#models) explains.
+
+```sh
+tmp/main samples/blocking.csv --gap-cm 0.5 --area-cm2 2 -m Rb-C -m Rb-CPE -m 'p(Rb,C)-CPE'
+```
+```text
+Conductivity: 4.996 mS/cm
+
+Models, which are adequate up to a misfit of 2.00%:
+  model        parameters  misfit  adequate  Rb (ohm)
+  Rb-C                  2  20.11%  no           52.62
+  Rb-CPE                3   0.22%  yes          50.04
+  p(Rb,C)-CPE           4   0.22%  yes          50.04
+
+Simplest adequate model: Rb-CPE
+  Rb        50.04  ohm
+  CPE.Q  1.994e-5  S*s^n
+  CPE.n    0.8804
+```
 
 The report goes on with the leftover error at each frequency that was used, and the reason for each
-that wasn't. The low end of the same sweep fits just as well, but gives no conductivity:
+that wasn't. The low end of the same sweep fits just as well, but its report gives no conductivity:
 
-    $ tmp/main samples/blocking.csv --gap-cm 0.5 --area-cm2 2 -m Rb-CPE --max-hz 30
-    Conductivity withheld: the sweep doesn't determine Rb, as Rb-CPE fits about as well with 45.98 ohm as with 48.28.
+```sh
+tmp/main samples/blocking.csv --gap-cm 0.5 --area-cm2 2 -m Rb-CPE --max-hz 30
+```
+```text
+Conductivity withheld: the sweep doesn't determine Rb, as Rb-CPE fits about as well with 45.98 ohm as with 48.28.
+```
 
-It exits with 0 if it reports a conductivity, 1 if it withholds it, 2 for bad options or input, and
-3 if the report or the row couldn't be written. `--help` lists the options.
+The command exits with 0 if it reports a conductivity, 1 if it withholds it, 2 for bad options or
+input, and 3 if its output couldn't be written. `tmp/main --help` lists the options.
 
 ## The sweep
-A file, or `-` for standard input, with commas or tabs between cells. Its header names the columns
-`frequency_hz`, `real_ohm`, and either `imag_ohm` (negative for a capacitor) or `minus_imag_ohm`.
-Other columns are ignored, and so are `#` comments above the header.
+The sweep is a text file with commas or tabs between its values. To read it from standard input,
+give `-` as its name. Its header names the columns `frequency_hz`, `real_ohm`, and either `imag_ohm`
+(negative for a capacitor) or `minus_imag_ohm`. Other columns are ignored, and so are `#` comments
+above the header.
 
-Damaged and impossible readings are left out, and so are inductive ones unless you give the leads.
-To leave out others, such as a spike at the mains frequency, use `--min-hz`, `--max-hz` or
-`--skip-line`, or put `#` at the very start of the line. That works in the short too, and the line
-is listed as "commented out".
+Damaged and impossible readings are left out, and so are inductive ones unless you give
+[the leads](#the-leads). To leave out others, such as a spike at the mains frequency, use
+`--min-hz`, `--max-hz` or `--skip-line`. You can also put `#` at the very start of a line, which is
+then listed as "commented out".
 
 Give each sweep its own file. Any other line below the header that contains `frequency_hz`, in any
-letter case, is left out as "a second header", and then nothing is fitted. In the short, such a line
-is only listed.
+letter case, is left out as "a second header", and then nothing is fitted.
+
+## Models
+A dash joins parts in series, and `p(a,b,…)` in parallel. Number the elements that would otherwise
+share a name, as in `Rb-p(R1,C1)-p(R2-W,C2)`. A resistor in parallel with a capacitor is called an
+*arc*, for its shape on a Nyquist plot.
+
+| Element | What it is | Impedance |
+|-|-|-|
+| `Rb` | the electrolyte's resistance, so conductivity = gap / (area × Rb) | R |
+| `R` | any other resistance | R |
+| `C` | a capacitor | 1 / jωC |
+| `CPE` | a constant-phase element, with n from 0 to 1 | 1 / Q(jω)ⁿ |
+| `W` | semi-infinite diffusion | σ(1 − j) / √ω |
+| `Ws` | finite diffusion to an absorbing boundary | R tanh(√(jωτ)) / √(jωτ) |
+| `Wo` | finite diffusion to a blocking boundary | R coth(√(jωτ)) / √(jωτ) |
 
 ## The leads
-Without `--short` or `--lead-ohms`, the leads' resistance counts as electrolyte, with no warning.
-Leads of 0.3 ohm make a 2 ohm cell's conductivity 13% too low. To take them out, measure the
-shorted cell too:
+The leads are the cables between the instrument and the cell. Without `--short` or `--lead-ohms`,
+their resistance counts as electrolyte, with no warning. Leads of 0.3 ohm make a 2 ohm cell's
+conductivity 13% too low. To take them out, also measure the cell with its electrodes shorted
+together. That second sweep is called the *short*.
 
-    $ tmp/main samples/coin_cell.csv --gap-cm 0.0025 --area-cm2 2 -m Rb-C -m Rb-CPE --short samples/coin_short.csv
-    Conductivity: 0.6249 mS/cm
+```sh
+tmp/main samples/coin_cell.csv --gap-cm 0.0025 --area-cm2 2 -m Rb-C -m Rb-CPE \
+  --short samples/coin_short.csv
+```
+```text
+Conductivity: 0.6249 mS/cm
 
-    Leads: 0.3000 ohm, give or take 0.03000
+Leads: 0.3000 ohm, give or take 0.03000
 
-    Models, which are adequate up to a misfit of 2.00%:
-      model   parameters  misfit  adequate  Rb (ohm)
-      Rb-C             3  14.76%  no           2.163
-      Rb-CPE           4   0.17%  yes          2.000
+Models, which are adequate up to a misfit of 2.00%:
+  model   parameters  misfit  adequate  Rb (ohm)
+  Rb-C             3  14.76%  no           2.163
+  Rb-CPE           4   0.17%  yes          2.000
 
-    Simplest adequate model: Rb-CPE
-      Rb          2.000  ohm
-      CPE.Q    2.001e-5  S*s^n
-      CPE.n      0.8999
-      leads.L  1.049e-6  H
+Simplest adequate model: Rb-CPE
+  Rb          2.000  ohm
+  CPE.Q    2.001e-5  S*s^n
+  CPE.n      0.8999
+  leads.L  1.049e-6  H
+```
 
 - `--short FILE` is a sweep in the same format. Only its real parts count, averaged at each
   frequency and interpolated in log frequency. Its lowest frequency's holds below that, and readings
   of the cell above its highest are left out. `--min-hz`, `--max-hz` and `--skip-line` don't apply
-  to it. The report ends with any of its lines that were left out.
+  to it, but you can comment its lines out. The report ends with any that were left out. A second
+  header in the short is only listed there.
 - `--lead-ohms OHMS` gives one resistance for every frequency instead.
 - `--lead-error PERCENT` (10%) says how far the resistance may be off. That many ohms, at a short's
   lowest frequency, are the *doubt*. If your short is much higher at the top of the sweep, the doubt
   doesn't grow with it, so allow for that here.
 
 Each model is then fitted in series with that resistance and with `leads.L`, an inductance of 0 to
-10 µH that counts as one more parameter. Inductive readings are used, unless they're more inductive
-than 10 µH and the noise can explain.
+10 µH that always counts as one more parameter. Inductive readings are used, unless they're more
+inductive than 10 µH and the noise can explain.
 
 ## One row for a spreadsheet
 `--row LABEL` prints one line of CSV in place of the report, with no header. It works with every
@@ -93,36 +140,29 @@ other option, and the exit codes are the same. Bad options or input give no row.
 Numbers are written as in the report. If no model was fitted, columns 3 to 5 are empty. A cell is in
 double quotes only if it holds a comma, a double quote, a line feed or a carriage return.
 
-    echo 'label,conductivity (mS/cm),model,Rb (ohm),misfit (%),reason' > study.csv
-    for sweep in sweeps/*.csv; do
-      tmp/main "$sweep" --gap-cm 0.5 --area-cm2 2 -m Rb-C -m Rb-CPE \
-        --row "$(basename "$sweep" .csv)" >> study.csv
-    done
+This loop makes a table from a folder of three sweeps, of which the last gets no conductivity:
 
-A row with a conductivity, and one without:
-
-    25 C,0.6249,Rb-CPE,2.000,0.17,
-    cell 7,,Rb-C,53.36,16.23,no model is adequate
+```sh
+echo 'label,conductivity (mS/cm),model,Rb (ohm),misfit (%),reason' > tmp/study.csv
+for sweep in samples/study/*.csv; do
+  tmp/main "$sweep" --gap-cm 0.5 --area-cm2 2 -m Rb-C -m Rb-CPE \
+    --row "$(basename "$sweep" .csv)" >> tmp/study.csv
+done 2> tmp/left_out.txt
+cat tmp/study.csv
+```
+```text
+label,conductivity (mS/cm),model,Rb (ohm),misfit (%),reason
+25C,4.996,Rb-CPE,50.04,0.23,
+40C,6.951,Rb-CPE,35.96,0.29,
+60C,,Rb-CPE,19.99,28.55,no model is adequate
+```
 
 Any lines of the sweep or the short that were left out are listed on standard error, under the
-label. To keep that list, end the loop with `done 2> left_out.txt`, but not with `2>&1`.
+label. The loop keeps that list in `tmp/left_out.txt`. Don't use `2>&1`, which would mix it into the
+table.
 
 The label is written as you give it. So a spreadsheet may take one that starts with `=`, `+`, `-` or
 `@` for a formula, unless you import that column as text.
-
-## Models
-A dash joins parts in series, and `p(a,b,…)` in parallel. Number the elements that would otherwise
-share a name, as in `Rb-p(R1,C1)-p(R2-W,C2)`. Every model has one `Rb`.
-
-| Element | What it is | Impedance |
-|-|-|-|
-| `Rb` | the electrolyte's resistance, so conductivity = gap / (area × Rb) | R |
-| `R` | any other resistance | R |
-| `C` | a capacitor | 1 / jωC |
-| `CPE` | a constant-phase element, with n from 0 to 1 | 1 / Q(jω)ⁿ |
-| `W` | semi-infinite diffusion | σ(1 − j) / √ω |
-| `Ws` | finite diffusion to an absorbing boundary | R tanh(√(jωτ)) / √(jωτ) |
-| `Wo` | finite diffusion to a blocking boundary | R coth(√(jωτ)) / √(jωτ) |
 
 ## When the conductivity is withheld
 - **The sweep has a second header,** even if the two sweeps agree or `--skip-line` names that line.
@@ -145,22 +185,31 @@ share a name, as in `Rb-p(R1,C1)-p(R2-W,C2)`. Every model has one `Rb`.
   and no more inductive or negative readings than usable ones.
 
 ## Limits
-Each of the first six can make a conductivity wrong with no warning.
+These limits can make a conductivity wrong with no warning.
 - **The answer is only as good as the candidates.** If the cell has an arc at or above the top of
   the sweep, and no candidate does, its resistance can be taken for the electrolyte's. With 20 ohm
   in series with an arc of 150 whose top is at 2 MHz, measured up to 100 kHz, `-m Rb` gives the
-  conductivity of 170 ohm. Adding `Rb-p(R1,C1)` withholds it. `leads.L` can hide such an arc too.
+  conductivity of 170 ohm. Adding `Rb-p(R1,C1)` withholds it, but the command never tries a spare
+  arc by itself. `leads.L` can hide such an arc too.
 - **A sweep isn't refused just for being more inductive than any leads.** So a wrong sign can get
   through where only the foot of an arc shows. Check the header if many readings are left out as
   inductive.
 - **The leads are taken to have at most 10 µH,** an error that all the readings share to be at most
-  about 0.1%, and the cell to be two parallel plates.
+  about 0.1%, and the cell to be two parallel plates. No option changes these.
 - **Sweeps that are joined with no header between them are taken for one cell.** The answer may then
   be true of neither.
 - **A file that's cut off inside its last number is believed,** as when `-2.2524e+02` is cut to
   `-2.2524e+0`.
 - **One bad reading, or noise with a candidate that's slightly wrong, can move the answer beyond the
   tolerance.** The report's leftover errors may show it, but a row has none.
+- **No search finds every fit.** The command starts each model from many different values, but it
+  can still miss the best fit, or another that's about as good. Two spellings of one circuit can
+  then get different answers.
+- **99% confidence isn't certainty.** Now and then, noise gives a conductivity that's off by more
+  than the tolerance, most of all in a sparse sweep, or where an arc lies above the highest
+  frequency.
+
+These say how far the checks go.
 - **Adequate means only that the misfit is within `--max-misfit`,** and all adequate models count
   alike. So a larger model that the sweep can't rule out can block the answer, until you measure
   more or take it off the list.
@@ -168,30 +217,48 @@ Each of the first six can make a conductivity wrong with no warning.
   that the resistor you named `Rb` is the liquid's.
 - **The doubt is only tried on the chosen model,** and isn't added to the models' disagreement.
 
+And these can get in your way.
+- **With `--row`, the error for a bad header or an empty sweep names neither the file nor the
+  label.** In a loop that sweep just has no row, so check that every file got one.
+- **A stray quote loses its line,** even in a column that's ignored, as with a note of `1/2" cell`.
+  The line is listed as "its cells don't match the header's".
+- **A quoted comment, or a line of commas, above the header is taken for the header,** and the file
+  is then refused. A spreadsheet can write either when it saves a sweep.
+- **Dense sweeps are slow with diffusion.** On one machine, `Rb-p(R1-W,CPE)` and `Rb-p(R1-Ws,CPE)`
+  together took about 1 second for 50 points, 10 seconds for 800 and over a minute for 5,000.
+
 ## What's proved, and what's only tested
-The proofs show that the verdict follows from the fits that the search finds. They don't show that
-it finds every fit that matters, so **it isn't proved that a reported conductivity is right.** Nor
-is it proved that a run ends with a report and not an error. Both are tested, on simulated cells and
-on no real measurements.
+A rule is *proved* if the compiler has checked that it holds for every possible input. A rule that's
+only *tested* has held for the examples that were tried.
 
-A *rival* is a fit of the same model that's about as good, but whose Rb is off by the tolerance or
-more. A *refit* fits a model again, starting from its best fit, with the leads off by the doubt.
+It's proved that every line that's read is either used or listed with its reason, and that no
+fitted resistance is negative. It's also proved that a conductivity comes from the simplest adequate
+model, and that you get none if two adequate models disagree beyond your tolerance.
 
-**Reading the sweep and the short**
+But the proofs take the fits as the search found them. They don't show that a fit's arithmetic is
+right, or that the search found every fit that matters. So **it isn't proved that a reported
+conductivity is right.** Nor is it proved that a run ends with a report and not an error. Both are
+tested, on simulated cells whose conductivity is known, and on no real measurements.
+
+The rest of this section gives the details. The *verdict* is the decision to give or withhold the
+conductivity. A *rival* is a fit of the same model that's about as good as the best, but whose Rb is
+off by the tolerance or more. A *refit* fits a model again, starting from its best fit, with the
+leads off by the doubt.
+
+### Reading the sweep and the short
 - Proved: each nonblank line after the header is either used or left out, exactly once. A used
   point holds its own line's numbers, from the columns that the header names and with its sign. A
-  line is left out exactly when it's damaged or some other reason applies, and that reason is true
-  of it.
+  line is left out exactly when some reason applies, and it gets the first that does, in the order
+  that NOTES.md gives.
 - Proved: a line below the header that starts with `#` is never used, and is listed as commented
   out, whatever else is true of it. Any other that contains `frequency_hz` is never used either, and
   is listed as a second header.
 - Proved: the doubt is `--lead-error` of the leads' resistance, and no `--min-hz`, `--max-hz` or
   `--skip-line` applies to the short.
-- Only tested: opening the file, splitting its text into lines and cells, reading a number, and
-  which other reason a line gets if it's damaged or several apply. Also the short's averages, its
-  interpolation, and its highest and lowest frequencies.
+- Opening the file, splitting its text into lines and cells, and reading a number are only tested.
+  So are the short's averages, its interpolation, and its highest and lowest frequencies.
 
-**Fitting**
+### Fitting
 - Proved: a sweep with a second header gets no fits and no conductivity. That's the reason that's
   given, with the first such line.
 - Proved: every candidate's search is given all of the used points and no others, with your leads,
@@ -205,14 +272,14 @@ more. A *refit* fits a model again, starting from its best fit, with the leads o
   has no other rival, one is looked for with the leads anywhere within the doubt.
 - Checked on every call: each fitted value is a number, and those that aren't resistances aren't
   negative either. The program stops if that fails.
-- Only tested: the arithmetic of a fit. That's the circuit that a model's text stands for, the
+- The arithmetic of a fit is only tested. That's the circuit that a model's text stands for, the
   elements' formulas, the C calls, taking the leads' resistance out, the value of `leads.L`, and
   that a leftover is (measured − fitted) / |Z| for the values shown.
-- Only tested: finding the best fit, finding a rival, how much worse still counts as "about as
-  good", and that a refit finds how far the doubt moves Rb. So is that a fit keeps the leads within
-  10 µH and their doubt. The best fit or a rival can be missed, with or without leads.
+- The searches are only tested. That's finding the best fit, finding a rival, how much worse still
+  counts as "about as good", that a refit finds how far the doubt moves Rb, and that a fit keeps the
+  leads within 10 µH and their doubt. The best fit or a rival can be missed, with or without leads.
 
-**The verdict**
+### The verdict
 - Proved: once the sweep is fitted, a conductivity is given exactly when all of these hold:
   - Some model is adequate, and no two adequate models disagree beyond the tolerance.
   - No rival was found for any adequate model, leaving the doubt aside.
@@ -227,7 +294,7 @@ more. A *refit* fits a model again, starting from its best fit, with the leads o
   disagree, an adequate one with its rival Rb, such an inductive line, the doubt, or the closest
   model if none is adequate.
 
-**The report**
+### The report
 - Proved: the cell, limits, candidates, leads and filters in the options are the ones that are
   used, on all of the input. The first line gives the verdict's conductivity, or else says that it's
   withheld. Unless you ask for a row or the exit code is 3, the whole report is printed, with exit
@@ -235,11 +302,11 @@ more. A *refit* fits a model again, starting from its best fit, with the leads o
 - Proved: one table has a row for each used point, and another a row for each line that's left out,
   with its reason. A third has the short's left-out lines. The leftovers that are shown are those of
   the verdict's model, point by point.
-- Only tested: parsing the options, laying rows out as text, rounding, that a fit's sections are all
-  there, the leads' paragraph, the counts of used lines, the tables of models and of values, and the
-  wording and names of a reason to withhold.
+- The rest is only tested. That's parsing the options, laying rows out as text, rounding, that a
+  fit's sections are all there, the leads' paragraph, the counts of used lines, the tables of models
+  and of values, and the wording and names of a reason to withhold.
 
-**The row**
+### The row
 - Proved: whatever the label, model or reason, it reads back as one row of six cells, by the rules
   of RFC 4180 with a line feed at the end. The first cell is the label.
 - Proved: it has the same conductivity as the report's first line and no reason, or else no
@@ -248,16 +315,25 @@ more. A *refit* fits a model again, starting from its best fit, with the leads o
 - Proved: unless the exit code is 3, standard output gets that row alone, with the report's exit
   code. Any left-out lines of the sweep or the short are sent to standard error. Nothing checks that
   they arrive.
-- Only tested: that no other cell is quoted, that the label is taken from the command line
+- It's only tested that no other cell is quoted, that the label is taken from the command line
   unchanged, that bad input prints no row, and how numbers are rounded and written.
 
-The search makes twelve random starts for each parameter, four of them partly above the sweep. A
-model with six parameters or more, not counting `leads.L`, gets sixteen brief ones for each as well,
-lower in the sweep or near the best fit. Then come a few from the best fit, with Rb and another
-resistor exchanged or with a `Ws` or `Wo` made slow. Before a conductivity is given, a shorter
-search is made with inductance in leads that you didn't give, or with those that you gave anywhere
-within their doubt. **No search finds every fit,** so it can still miss the best one or a rival, and
-two spellings of one circuit can then get different verdicts.
+## Working on the code
+`stet test` runs the tests, and `stet prove` checks the proofs. A change has to pass
+`stet prove --thorough` and `stet test --thorough --scripts`, which take several minutes. NOTES.md
+has the rules that must always hold, and the finer ones that this page leaves out.
 
-And 99% confidence isn't certainty: now and then, noise gives a conductivity that's off by more than
-the tolerance, most of all in a sparse sweep, or where an arc lies above the highest frequency.
+A run goes through these modules of `src/`, in this order.
+
+| Module | What it does |
+|-|-|
+| `main` | It reads the options and the files, and prints the output. |
+| `sweep`, `leads`, `model` | They read the sweep, the short and the candidates. |
+| `analysis` | It checks that the sweep is fit to use, and has `fit` fit each model. |
+| `starts`, `search` | They choose where to start, and search for the best fit. |
+| `rival`, `doubt` | They search for a rival, and refit with the leads off by the doubt. |
+| `verdict` | It chooses the model, and gives or withholds the conductivity. |
+| `report` | It words the report or the row. |
+
+A module's tests are beside it. Those of the whole command are in `src/command/`, by subject, and
+the scripts in `test/` run the built program.
